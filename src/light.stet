@@ -1,0 +1,75 @@
+// How much of the sun reaches each layer of each plot.
+import ./plants { Plant, PlotIndex, Row, Shade, Spot, plot_count }
+import ./species { Layer, Light }
+
+// Returns the crown in one layer of a plot. There's none beyond either end of the row.
+fn crown_at(row: Row, plot: Int, layer: Layer) -> Plant? {
+  if 0 <= plot < plot_count { row[plot].get(layer) } else { none }
+}
+
+fn shade_of(crown: Plant?) -> Shade {
+  if crown is some(tree) { tree.shade() } else { Shade {} }
+}
+
+// Returns what's left of `light` below one layer's crowns.
+fn below(row: Row, plot: PlotIndex, layer: Layer, light: Light) -> Light {
+  own = shade_of(crown_at(row, plot, layer)).own
+  left = shade_of(crown_at(row, plot - 1, layer)).side
+  right = shade_of(crown_at(row, plot + 1, layer)).side
+  max(light - own - left - right, 0)
+}
+
+// Returns the light that a neighboring tall tree takes from a treetop at this height.
+fn overhang(neighbor: Plant?, height: Int) -> Light {
+  if neighbor is some(tree) and tree.height > height { tree.shade().side } else { 0 }
+}
+
+// An empty tall layer gets the light that a seedling would have there.
+fn at_treetop(row: Row, plot: PlotIndex, sun: Light) -> Light {
+  height = row[plot].tall?.height else 1
+  left = overhang(crown_at(row, plot - 1, :tall), height)
+  right = overhang(crown_at(row, plot + 1, :tall), height)
+  max(sun - left - right, 0)
+}
+
+pub fn at(row: Row, spot: Spot, sun: Light) -> Light {
+  match spot.layer {
+    :tall => at_treetop(row, spot.plot, sun)
+    :vine | :middle => below(row, spot.plot, :tall, sun)
+    :ground => below(row, spot.plot, :middle, below(row, spot.plot, :tall, sun))
+  }
+}
+
+spec fn lit(row: Row, plot: PlotIndex, layer: Layer, sun: Light) -> Int {
+  at(row, Spot { plot, layer }, sun)
+}
+
+// No layer is brighter than the sun, or than the layer above it.
+pub proof fn fades_downward(row: Row, plot: PlotIndex, sun: Light) {
+  claim sun >= lit(row, plot, :tall, sun) >= lit(row, plot, :vine, sun)
+  claim lit(row, plot, :vine, sun) >= lit(row, plot, :middle, sun) >= lit(row, plot, :ground, sun)
+}
+
+spec fn is_near(a: Int, b: Int) -> Bool { a - 1 <= b <= a + 1 }
+
+spec fn has_tree(crown: Plant?) -> Bool { crown is some(plant) and plant.kind.layer.holds_trees }
+
+// Any crown, however young, dims the layer below it in its own plot and in both neighbors, unless
+// there's no light left to take.
+pub proof fn every_crown_shades(row: Row, plot: PlotIndex, near: PlotIndex, sun: Light) {
+  require is_near(plot, near)
+
+  claim if has_tree(row[plot].tall) and sun > 0 { lit(row, near, :middle, sun) < sun }
+  claim if has_tree(row[plot].middle) and lit(row, near, :middle, sun) > 0 {
+    lit(row, near, :ground, sun) < lit(row, near, :middle, sun)
+  }
+}
+
+// Nothing further off than the next plot changes the light.
+pub proof fn shade_is_local(a: Row, b: Row, spot: Spot, sun: Light) {
+  require every plot in 0..plot_count {
+    if is_near(plot, spot.plot) { a[plot] == b[plot] }
+  }
+
+  claim at(a, spot, sun) == at(b, spot, sun)
+}
