@@ -1,0 +1,135 @@
+// The row of plots, and the only ways in which it can change.
+import ./plants { Plant, Plot, PlotIndex, Row, Spot, plot_count }
+import ./species { Layer, Species }
+
+pub type Garden { pub readonly row: Row }
+  claim every plot in @row { is_layered(plot) and is_vine_supported(plot) }
+  claim every method { keeps_rooted_trees(old @row, @row) }
+
+spec fn is_layered(plot: Plot) -> Bool {
+  every layer: Layer {
+    if plot.get(layer) is some(plant) {
+      plant.kind.layer == layer and plant.height <= plant.kind.top
+    }
+  }
+}
+
+spec fn is_vine_supported(plot: Plot) -> Bool {
+  if plot.vine is some(vine) {
+    plot.tall is some(tree) and vine.height <= tree.height
+  } else {
+    true
+  }
+}
+
+spec fn stays_if_rooted(before: Plant?, after: Plant?) -> Bool {
+  if before is some(tree) and tree.age >= 2 {
+    after is some(same)
+      and same.kind == tree.kind
+      and same.height >= tree.height
+      and same.age >= tree.age
+  } else {
+    true
+  }
+}
+
+// Each tree that has had two seasons in the garden is still in its plot, and is no smaller.
+pub spec fn keeps_rooted_trees(before: Row, after: Row) -> Bool {
+  every plot in 0..plot_count {
+    stays_if_rooted(before[plot].tall, after[plot].tall)
+      and stays_if_rooted(before[plot].middle, after[plot].middle)
+  }
+}
+
+pub table Refusal | message: Str {
+  taken           | "Something already grows there."
+  no_support      | "A vine needs a tall tree to climb."
+  empty           | "Nothing grows there."
+  rooted          | "That tree has rooted, and can't be moved."
+}
+
+pub fn Garden.new() -> Garden { Garden { row: [Plot {}; plot_count] } }
+
+pub fn Garden.get(self, spot: Spot) -> Plant? { @row[spot.plot].get(spot.layer) }
+
+// Returns why nothing can be put in this spot, or none if it's ready for a plant.
+pub fn Garden.refusal_to_fill(self, spot: Spot) -> Refusal? {
+  if @get(spot) is not none { return :taken }
+  if spot.layer is :vine and @row[spot.plot].tall is none { return :no_support }
+  none
+}
+
+// Returns why this spot has nothing to dig up, or none if it has.
+pub fn Garden.refusal_to_lift(self, spot: Spot) -> Refusal? {
+  plant = @get(spot) else return :empty
+  if plant.is_rooted() { :rooted } else { none }
+}
+
+spec fn has_room(plot: Plot, layer: Layer) -> Bool {
+  plot.get(layer) is none and (layer != :vine or plot.tall is not none)
+}
+
+pub fn Garden.plant(edit self, kind: Species, plot: PlotIndex) {
+  claim succeeds == has_room((old @row)[plot], kind.layer)
+  claim if fails { @row == old @row }
+  claim if succeeds { @row[plot].get(kind.layer) == some(Plant { kind }) }
+  claim every spot: Spot {
+    spot == Spot { plot, layer: kind.layer } or @get(spot) == (old self).get(spot)
+  }
+
+  if @refusal_to_fill(Spot { plot, layer: kind.layer }) is some(reason) { fail reason }
+  @row[plot].set(kind.layer, Plant { kind })
+}
+
+spec fn is_same_plant(before: Plant?, after: Plant?) -> Bool {
+  match before {
+    some(a) => after is some(b) and a.kind == b.kind and a.age == b.age
+    none => after is none
+  }
+}
+
+spec fn is_carried(lifted: Layer, layer: Layer) -> Bool {
+  layer == lifted or (lifted == :tall and layer == :vine)
+}
+
+// Moves a plant to the same layer of another plot. A tall sapling takes its vine along, and a vine
+// that's moved to a shorter tree is cut back to fit.
+pub fn Garden.transplant(edit self, from: Spot, to: PlotIndex) {
+  claim succeeds
+    == ((old self).get(from) is some(plant)
+      and (from.layer is :vine | :ground or plant.age < 2)
+      and has_room((old @row)[to], from.layer))
+  claim if fails { @row == old @row }
+
+  // What's carried arrives, and everything else stays as it was.
+  claim if succeeds {
+    every layer: Layer {
+      if is_carried(from.layer, layer) {
+        is_same_plant((old @row)[from.plot].get(layer), @row[to].get(layer))
+          and @row[from.plot].get(layer) is none
+          and (old @row)[to].get(layer) is none
+      }
+    }
+  }
+
+  claim every spot: Spot {
+    (is_carried(from.layer, spot.layer) and (spot.plot == from.plot or spot.plot == to))
+      or @get(spot) == (old self).get(spot)
+  }
+
+  if @refusal_to_lift(from) is some(reason) { fail reason }
+  if @refusal_to_fill(Spot { plot: to, layer: from.layer }) is some(reason) { fail reason }
+
+  var source = copy @row[from.plot], target = copy @row[to]
+  target.set(from.layer, source.get(from.layer))
+  source.set(from.layer, none)
+  if from.layer is :tall { swap(edit source.vine, edit target.vine) }
+
+  @row[from.plot] = source
+  @row[to] = with_vine_cut_back(target)
+}
+
+fn with_vine_cut_back(plot: Plot) -> Plot {
+  (some(vine), some(tree)) = (plot.vine, plot.tall) else return plot
+  Plot { ..plot, vine: Plant { ..vine, height: min(vine.height, tree.height) } }
+}
