@@ -1,6 +1,7 @@
 // The row of plots, and the only ways in which it can change.
+import ./light
 import ./plants { Plant, Plot, PlotIndex, Row, Spot, plot_count }
-import ./species { Layer, Species }
+import ./species { Layer, Light, Species }
 
 pub type Garden { pub readonly row: Row }
   claim every plot in @row { is_layered(plot) and is_vine_supported(plot) }
@@ -132,4 +133,41 @@ pub fn Garden.transplant(edit self, from: Spot, to: PlotIndex) {
 fn with_vine_cut_back(plot: Plot) -> Plot {
   (some(vine), some(tree)) = (plot.vine, plot.tall) else return plot
   Plot { ..plot, vine: Plant { ..vine, height: min(vine.height, tree.height) } }
+}
+
+// Lets a season pass. Each plant grows by the light that it had when the season began.
+pub fn Garden.grow(edit self, sun: Light) {
+  claim every spot: Spot { has_aged((old self).get(spot), @get(spot)) }
+
+  var next = copy @row
+  for plot in 0..plot_count { next[plot] = grown_plot(@row, plot, sun) }
+  @row = next
+}
+
+// Nothing springs up by itself, and only a short-lived crop ever leaves.
+spec fn has_aged(before: Plant?, after: Plant?) -> Bool {
+  plant = before else return after is none
+  older = after else return plant.kind.lifespan() is some(seasons) and plant.age + 1 >= seasons
+  older.kind == plant.kind
+    and older.age == plant.age + 1
+    and plant.height <= older.height <= plant.height + 1
+}
+
+fn grown_plot(row: Row, plot: PlotIndex, sun: Light) -> Plot {
+  with_vine_cut_back(Plot {
+    tall: grown_plant(row, Spot { plot, layer: :tall }, sun),
+    vine: grown_plant(row, Spot { plot, layer: :vine }, sun),
+    middle: grown_plant(row, Spot { plot, layer: :middle }, sun),
+    ground: grown_plant(row, Spot { plot, layer: :ground }, sun),
+  })
+}
+
+fn grown_plant(row: Row, spot: Spot, sun: Light) -> Plant? {
+  plant = try row[spot.plot].get(spot.layer)
+  age = plant.age + 1
+  if plant.kind.lifespan() is some(seasons) and age >= seasons { return none }
+
+  is_stalled = plant.kind.mood(light.at(row, spot, sun)) is :stalled
+  height = if is_stalled { plant.height } else { min(plant.height + 1, plant.kind.top) }
+  Plant { kind: plant.kind, height, age }
 }

@@ -52,3 +52,44 @@ test "a transplant needs a plant, and another plot" {
   expect garden.transplant(Spot { plot: 2, layer: :ground }, 4) fails :empty
   expect garden.transplant(Spot { plot: 3, layer: :ground }, 3) fails :taken
 }
+
+test "a plant grows one step a season up to its top, unless it's stalled" {
+  var garden = Garden.new()
+  garden.plant(:cinnamon, 0)
+  garden.plant(:banana, 3)  // A sun of 9 is one too bright for it.
+  garden.plant(:cacao, 6)
+  for height in [2, 3, 3] {
+    garden.grow(9)
+    expect [0, 3, 6].map(plot => garden.row[plot].middle?.height else 0) == [height, height, 1]
+  }
+}
+
+test "a vine keeps pace with its tree, and stops where the tree does" {
+  var garden = Garden.new()
+  garden.plant(:clove, 0)
+  garden.plant(:pepper, 0)
+  for height in [2, 3, 4, 4, 4] {
+    garden.grow(8)
+    expect garden.row[0].tall?.height == height and garden.row[0].vine?.height == height
+  }
+}
+
+test "a vine in good light waits for a tree that has stalled" {
+  var garden = garden_with([
+    (0, Plant { kind: :jak, height: 5, age: 5 }),
+    (1, Plant { kind: :coconut }),
+    (1, Plant { kind: :pepper }),
+  ])
+  garden.grow(8)
+  expect garden.row[1].tall?.height == 1 and garden.row[1].vine?.height == 1
+}
+
+test "ginger is cleared after four seasons, and cardamom stays" {
+  var garden = Garden.new()
+  garden.plant(:ginger, 0)
+  garden.plant(:cardamom, 1)
+  for _ in 0..3 { garden.grow(9) }
+  expect garden.row[0].ground is not none
+  garden.grow(9)
+  expect garden.row[0].ground is none and garden.row[1].ground is not none
+}
