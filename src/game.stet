@@ -1,0 +1,131 @@
+// Twelve seasons of seedlings, moves and harvests.
+import ./garden { Garden }
+import ./harvest { Baskets }
+import ./plants { Plant, PlotIndex, Spot }
+import ./species { Light, Species }
+
+pub const season_count = 12
+pub const moves_per_season = 3
+pub const tray_size = 3
+
+pub type TrayIndex = Int where 0 <= it < tray_size
+
+// The seedlings that each season brings.
+pub type Nursery = [[Species; tray_size]; season_count]
+
+// The island's two growing seasons take turns.
+pub table Monsoon | title: Str | sun: Light {
+  yala            | "Yala"     | 9
+  maha            | "Maha"     | 8
+}
+
+pub type Move = plant(TrayIndex, PlotIndex) | transplant(Spot, PlotIndex)
+
+pub type Refusal = game_over | no_moves | no_seedling | by_garden(garden.Refusal)
+
+pub type Game {
+  pub readonly nursery: Nursery,
+  pub readonly seasons_done: Size,
+  pub readonly moves_left: Size,
+  pub readonly tray: [Species?; tray_size],
+  pub readonly garden: Garden,
+  pub readonly pantry: Baskets,
+}
+  claim @seasons_done <= 12 and @moves_left <= 3
+  claim every method { garden.keeps_rooted_trees(old @garden.row, @garden.row) }
+
+fn full_tray(seedlings: [Species; tray_size]) -> [Species?; tray_size] {
+  [seedlings[0], seedlings[1], seedlings[2]]
+}
+
+pub fn Game.new(nursery: Nursery) -> Game {
+  claim result.seasons_done == 0 and result.moves_left == 3
+
+  Game {
+    nursery,
+    seasons_done: 0,
+    moves_left: moves_per_season,
+    tray: full_tray(nursery[0]),
+    garden: Garden.new(),
+    pantry: Baskets.new(),
+  }
+}
+
+pub fn Game.is_over(self) -> Bool {
+  claim result == (@seasons_done == 12)
+
+  @seasons_done == season_count
+}
+
+pub fn Game.monsoon(self) -> Monsoon {
+  if @seasons_done % 2 == 0 { :yala } else { :maha }
+}
+
+// Returns what the garden would give if the season ended now.
+pub fn Game.preview(self) -> Baskets {
+  if @is_over() { Baskets.new() } else { harvest.from_row(@garden.row, @monsoon().sun) }
+}
+
+// Returns why no move at all can be made now, or none if one can.
+pub fn Game.refusal_to_move(self) -> Refusal? {
+  if @is_over() { :game_over } else if @moves_left == 0 { :no_moves } else { none }
+}
+
+pub fn Game.play(edit self, move: Move) {
+  claim if fails { self == old self }
+  claim if succeeds {
+    @moves_left == old @moves_left - 1 and old @seasons_done < 12
+  }
+
+  claim @seasons_done == old @seasons_done and @pantry == old @pantry
+
+  // A seedling leaves the tray just when it goes into the garden.
+  claim every at in 0..tray_size {
+    if succeeds and move is :plant(chosen, plot) and chosen == at {
+      (old @tray)[at] is some(kind)
+        and @garden.row[plot].get(kind.layer) == some(Plant { kind })
+        and @tray[at] is none
+    } else {
+      @tray[at] == (old @tray)[at]
+    }
+  }
+
+  if @refusal_to_move() is some(reason) { fail reason }
+  match move {
+    :plant(chosen, plot) => {
+      kind = @tray[chosen] else fail Refusal.no_seedling
+      @garden.plant(kind, plot) catch reason { fail Refusal.by_garden(reason) }
+      @tray[chosen] = none
+    }
+    :transplant(from, to) => {
+      @garden.transplant(from, to) catch reason { fail Refusal.by_garden(reason) }
+    }
+  }
+
+  @moves_left -= 1
+}
+
+// Gathers the harvest and returns it, and then lets everything grow.
+pub fn Game.end_season(edit self) -> Baskets {
+  proved require not @is_over()
+
+  claim result == (old self).preview()
+  claim every kind: Species {
+    @pantry.of(kind) == (old @pantry).of(kind) + (old self).preview().of(kind)
+  }
+
+  claim @seasons_done == old @seasons_done + 1
+  claim if not @is_over() { @moves_left == 3 }
+
+  gathered = @preview()
+  @pantry.add(gathered)
+  @garden.grow(@monsoon().sun)
+  @seasons_done += 1
+  if @seasons_done == season_count {
+    (@moves_left, @tray) = (0, [none; tray_size])
+  } else {
+    (@moves_left, @tray) = (moves_per_season, full_tray(@nursery[@seasons_done]))
+  }
+
+  gathered
+}
