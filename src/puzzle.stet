@@ -1,0 +1,112 @@
+// Deals a numbered garden: the seedlings of each season, and hopes that they can meet.
+import arrays
+import random { Rng }
+import ./game { Nursery, season_count, tray_size }
+import ./harvest { Baskets }
+import ./household { Amount, Dish, Need, Purpose, Wish, Wishes, full_marks, wish_count }
+import ./planner { Plan }
+import ./species { Species }
+
+// The household hopes for this much of what the planner harvests, which leaves room for a slip.
+const hoped_percent = 90
+
+// A deal is thrown out if the planner gets less than this of a crop that's wanted.
+const least_harvest = 8
+
+// A seedling that's wanted is this many times as likely as one that isn't.
+const wanted_weight = 5
+
+type Menu = [Dish; wish_count]
+
+pub type Puzzle {
+  pub readonly number: Size,
+  pub readonly nursery: Nursery,
+  pub readonly wishes: Wishes,
+  pub readonly solution: Plan,
+}
+  claim planner.outcome(@nursery, @solution) is some(pantry)
+    and household.score(@wishes, pantry) == full_marks
+
+// The same number always gives the same garden.
+pub fn deal(number: Size) -> Puzzle {
+  var rng = random.new(number)
+  loop {
+    menu = pick_menu(edit rng) else continue
+    crops = crops_of(menu)
+    nursery = pick_nursery(edit rng, crops)
+    solution = planner.plan(nursery, crops)
+    pantry = planner.outcome(nursery, solution) else panic("the planner broke a rule")
+    if crops.any(crop => pantry.of(crop) < least_harvest) { continue }
+
+    return Puzzle { number, nursery, wishes: wishes_for(menu, pantry), solution }
+  }
+}
+
+fn crops_of(dishes: [Dish]) -> List<Species> {
+  var crops = List<Species>()
+  for dish in dishes { crops.extend([dish.first, dish.second]) }
+  crops
+}
+
+fn pick_dish(edit rng: Rng, purpose: Purpose) -> Dish {
+  dishes = Dish.all.filter(dish => dish.purpose == purpose)
+  rng.choice(dishes) else panic("there are dishes for each purpose")
+}
+
+// Returns none unless the dishes call for eight different crops, with pepper among them.
+fn pick_menu(edit rng: Rng) -> Menu? {
+  menu = [
+    pick_dish(edit rng, :cook),
+    pick_dish(edit rng, :cook),
+    pick_dish(edit rng, :share),
+    pick_dish(edit rng, :share),
+  ]
+  crops = crops_of(menu)
+  if crops.has(:pepper) and Set.of(crops).size == crops.size { menu } else { none }
+}
+
+// Nothing comes too late to bear, except that the quick ground crops come to the very end.
+fn is_in_season(kind: Species, seasons_done: Int) -> Bool {
+  seasons_done + kind.ripe <= season_count or kind.lifespan() is not none
+}
+
+fn pick_seedling(edit rng: Rng, crops: [Species], is_allowed: fn(Species) -> Bool) -> Species {
+  var bag = List<Species>()
+  for kind in Species.all {
+    if is_allowed(kind) {
+      bag.grow_by(if crops.has(kind) { wanted_weight } else { 1 }, kind)
+    }
+  }
+
+  rng.choice(bag) else panic("every season has more species than a tray holds")
+}
+
+// A tray holds three different species. The first season brings a tall tree, and pepper to climb
+// it.
+fn pick_nursery(edit rng: Rng, crops: [Species]) -> Nursery {
+  var nursery: Nursery = [[Species.pepper; tray_size]; season_count]
+  for season, edit tray in nursery {
+    for at in 0..tray_size {
+      tray[at] = pick_seedling(edit rng, crops, kind => match (season, at) {
+        (0, 0) => kind.layer is :tall
+        (0, 1) => kind is :pepper
+        else => is_in_season(kind, season) and not tray[..at].has(kind)
+      })
+    }
+  }
+
+  nursery
+}
+
+fn need_for(crop: Species, pantry: Baskets) -> Need {
+  Need { crop, amount: Amount(pantry.of(crop) * hoped_percent / 100) }
+}
+
+fn wishes_for(menu: Menu, pantry: Baskets) -> Wishes {
+  claim household.score(result, pantry) == full_marks
+
+  arrays.map(menu, dish => Wish {
+    dish,
+    needs: [need_for(dish.first, pantry), need_for(dish.second, pantry)],
+  })
+}
