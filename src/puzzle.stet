@@ -27,6 +27,9 @@ pub type Puzzle {
   claim planner.outcome(@nursery, @solution) is some(pantry)
     and household.score(@wishes, pantry) == full_marks
 
+// It's short, so that it's easy to pass on to a friend.
+pub fn random_number() -> Size { 1 + Random.below(9999) }
+
 // The same number always gives the same garden.
 pub fn deal(number: Size) -> Puzzle {
   var rng = random.new(number)
