@@ -1,19 +1,100 @@
 // The state of the interface, and what the player can do to it. It knows nothing about the screen.
-import ./game { Game }
-import ./plants { Spot, plot_count }
+import ./game { Game, Move, TrayIndex }
+import ./plants { Plant, Spot, plot_count }
 import ./puzzle { Puzzle }
 import ./species { Layer }
+
+// What the player is about to put down. The game itself doesn't change until they do.
+pub type Hand = empty | seedling(TrayIndex) | lifted(Spot)
+
+// What came of the last key, if that needs saying.
+pub type Notice = refused(game.Refusal) | nothing_to_undo
 
 pub type App {
   pub readonly puzzle: Puzzle,
   pub readonly game: Game,
   pub readonly cursor: Spot = Spot { plot: plot_count / 2, layer: :tall },
+  pub readonly hand: Hand = :empty,
+  pub readonly notice: Notice? = none,
+  before_moves: List<Game> = [],  // The game as it was before each of this season's moves.
 }
 
 pub fn App.new(take dealt: Puzzle) -> App { App { game: Game.new(dealt.nursery), puzzle: dealt } }
 
-// The cursor stops at the edges of the garden.
+// The cursor stops at the edges of the garden, and stays in the layer of a plant that's held.
 pub fn App.move_cursor(edit self, right: Int, down: Int) {
+  @notice = none
   @cursor.plot = (@cursor.plot + right).clamp(0, plot_count - 1)
-  if Layer.all.get(Int(@cursor.layer) + down) is some(layer) { @cursor.layer = layer }
+  if @hand is :empty and Layer.all.get(Int(@cursor.layer) + down) is some(layer) {
+    @cursor.layer = layer
+  }
+}
+
+pub fn App.take_seedling(edit self, chosen: TrayIndex) {
+  if @game.refusal_to_move() is some(reason) { return @refuse(reason) }
+  kind = @game.tray[chosen] else return @refuse(:no_seedling)
+  (@hand, @notice) = (:seedling(chosen), none)
+  @cursor.layer = kind.layer
+}
+
+fn App.refuse(edit self, reason: game.Refusal) { @notice = :refused(reason) }
+
+pub fn App.put_back(edit self) { (@hand, @notice) = (:empty, none) }
+
+// Returns the move that putting down the held plant would make.
+fn App.pending_move(self) -> Move? {
+  match @hand {
+    :empty => none
+    :seedling(chosen) => :plant(chosen, @cursor.plot)
+    :lifted(from) => if from == @cursor { none } else { :transplant(from, @cursor.plot) }
+  }
+}
+
+// Lifts the plant under the cursor, or puts down the one that's held.
+pub fn App.use_hand(edit self) {
+  if @hand is :empty { return @lift() }
+  move = @pending_move() else return @put_back()
+  before = @game
+  @game.play(move) catch reason { return @refuse(reason) }
+  @before_moves.push(before)
+  @put_back()
+}
+
+fn App.lift(edit self) {
+  if @game.refusal_to_move() is some(reason) { return @refuse(reason) }
+  if @game.garden.refusal_to_lift(@cursor) is some(reason) { return @refuse(:by_garden(reason)) }
+  (@hand, @notice) = (:lifted(@cursor), none)
+}
+
+pub fn App.undo(edit self) {
+  @put_back()
+  if @before_moves.pop() is some(before) { @game = before } else { @notice = :nothing_to_undo }
+}
+
+// Returns the game that the screen shows. A held plant stands at the cursor if it can, so that the
+// player can try a spot before spending a move.
+pub fn App.shown(self) -> Game {
+  var tried = copy @game
+  if @pending_move() is some(move) {
+    tried.play(move) catch _ {}
+  }
+
+  tried
+}
+
+// Returns why the held plant can't go at the cursor.
+pub fn App.obstacle(self) -> game.Refusal? {
+  var tried = copy @game
+  tried.play(try @pending_move()) catch reason { return reason }
+  none
+}
+
+// Returns the plant that the player is holding or pointing at.
+pub fn App.plant_in_focus(self) -> Plant? {
+  if @obstacle() is none { return @shown().garden.get(@cursor) }
+  match @hand {
+    :empty => none
+    :seedling(chosen) => Plant { kind: try @game.tray[chosen] }
+    :lifted(from) => @game.garden.get(from)
+  }
 }

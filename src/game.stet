@@ -57,9 +57,11 @@ pub fn Game.is_over(self) -> Bool {
   @seasons_done == season_count
 }
 
-pub fn Game.monsoon(self) -> Monsoon {
-  if @seasons_done % 2 == 0 { :yala } else { :maha }
+pub fn monsoon_after(seasons_done: Size) -> Monsoon {
+  if seasons_done % 2 == 0 { :yala } else { :maha }
 }
+
+pub fn Game.monsoon(self) -> Monsoon { monsoon_after(@seasons_done) }
 
 // Returns what the garden would give if the season ended now.
 pub fn Game.preview(self) -> Baskets {

@@ -3,7 +3,8 @@ import extra/term_ui as ui
 import extra/tui { Style }
 import ./app { App }
 import ./board
-import ./game { Game, moves_per_season, season_count }
+import ./game { moves_per_season, season_count }
+import ./words
 
 const width = 80
 const height = 24
@@ -27,13 +28,53 @@ pub fn show(edit state: App) {
 }
 
 fn garden_screen(edit state: App) {
+  shown = state.shown()
   header(state)
   ui.canvas(height: :fixed(board.rows), (edit frame) => {
-    board.draw(edit frame, state.game.garden.row, state.game.monsoon().sun)
-    board.draw_cursor(edit frame, state.cursor, :cyan)
+    board.draw(edit frame, shown.garden.row, shown.monsoon().sun)
+    board.draw_cursor(edit frame, state.cursor, cursor_color(state))
+  })
+
+  ui.column(padding: (1, 0), () => {
+    ui.label(words.about_spot(state.plant_in_focus(), state.cursor.layer))
+    tray(state)
+    status_line(state)
   })
 
   cursor_keys(edit state)
+  hand_keys(edit state)
+}
+
+fn cursor_color(state: App) -> tui.Color {
+  if state.hand is :empty { :cyan } else if state.obstacle() is none { :green } else { :red }
+}
+
+fn tray(state: App) {
+  ui.row(gap: 2, () => {
+    ui.label("Seedlings", style: Style { bold: true })
+    for at in 0..game.tray_size {
+      if state.game.tray[at] is some(kind) {
+        is_held = state.hand == :seedling(at)
+        ui.label(" {at + 1} {kind} {words.liking(kind)} ", style: Style { reverse: is_held })
+      } else {
+        ui.label(" {at + 1} planted ", style: Style { dim: true })
+      }
+    }
+  })
+}
+
+fn status_line(state: App) {
+  if state.notice is some(notice) {
+    ui.label(words.notice(notice), style: Style { color: :yellow, bold: true })
+  } else if state.obstacle() is some(reason) {
+    ui.label(words.refusal(reason), style: Style { color: :yellow })
+  } else if state.hand is not :empty {
+    ui.label("This is how it would be. Enter puts it here, and Esc puts it back.", style: Style {
+      color: :green,
+    })
+  } else {
+    ui.label(words.outlook(state.game), style: Style { dim: true })
+  }
 }
 
 fn header(state: App) {
@@ -51,4 +92,14 @@ fn cursor_keys(edit state: App) {
   if ui.is_pressed(:right) or ui.is_pressed(:char('l')) { state.move_cursor(1, 0) }
   if ui.is_pressed(:up) or ui.is_pressed(:char('k')) { state.move_cursor(0, -1) }
   if ui.is_pressed(:down) or ui.is_pressed(:char('j')) { state.move_cursor(0, 1) }
+}
+
+fn hand_keys(edit state: App) {
+  for at, digit in ['1', '2', '3'] {
+    if ui.is_pressed(:char(digit)) { state.take_seedling(at) }
+  }
+
+  if ui.is_pressed(:enter) or ui.is_pressed(:char(' ')) { state.use_hand() }
+  if ui.is_pressed(:escape) { state.put_back() }
+  if ui.is_pressed(:char('u')) { state.undo() }
 }
