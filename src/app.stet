@@ -1,14 +1,16 @@
 // The state of the interface, and what the player can do to it. It knows nothing about the screen.
 import ./game { Game, Move, TrayIndex }
+import ./harvest { Baskets }
+import ./household
 import ./plants { Plant, Spot, plot_count }
 import ./puzzle { Puzzle }
-import ./species { Layer }
+import ./species { Layer, Species }
 
 // What the player is about to put down. The game itself doesn't change until they do.
 pub type Hand = empty | seedling(TrayIndex) | lifted(Spot)
 
 // What came of the last key, if that needs saying.
-pub type Notice = refused(game.Refusal) | nothing_to_undo
+pub type Notice = refused(game.Refusal) | nothing_to_undo | hand_is_full | gathered(Baskets)
 
 pub type App {
   pub readonly puzzle: Puzzle,
@@ -70,6 +72,30 @@ pub fn App.undo(edit self) {
   @put_back()
   if @before_moves.pop() is some(before) { @game = before } else { @notice = :nothing_to_undo }
 }
+
+// The season can't end with a plant in hand, since the screen then previews a move that hasn't been
+// made.
+pub fn App.end_season(edit self) {
+  // The pantry gains just what the screen's game previews, or else nothing happens.
+  claim if old @hand is :empty and not (old @game).is_over() {
+    @notice == some(Notice.gathered((old self).shown().preview())) and every kind: Species {
+      @game.pantry.of(kind) == (old @game).pantry.of(kind) + (old self).shown().preview().of(kind)
+    }
+  } else {
+    @game == old @game
+  }
+
+  if @game.is_over() { return @refuse(:game_over) }
+  if @hand is not :empty {
+    @notice = :hand_is_full
+    return
+  }
+
+  @notice = :gathered(@game.end_season())
+  @before_moves.clear()
+}
+
+pub fn App.score(self) -> Int { household.score(@puzzle.wishes, @game.pantry) }
 
 // Returns the game that the screen shows. A held plant stands at the cursor if it can, so that the
 // player can try a spot before spending a move.

@@ -3,7 +3,8 @@ import extra/term_ui as ui
 import extra/tui { Style }
 import ./app { App }
 import ./board
-import ./game { moves_per_season, season_count }
+import ./game { Game, moves_per_season, season_count }
+import ./wish_list
 import ./words
 
 const width = 80
@@ -29,7 +30,7 @@ pub fn show(edit state: App) {
 
 fn garden_screen(edit state: App) {
   shown = state.shown()
-  header(state)
+  header(state, shown)
   ui.canvas(height: :fixed(board.rows), (edit frame) => {
     board.draw(edit frame, shown.garden.row, shown.monsoon().sun)
     board.draw_cursor(edit frame, state.cursor, cursor_color(state))
@@ -41,8 +42,13 @@ fn garden_screen(edit state: App) {
     status_line(state)
   })
 
+  ui.canvas(height: :fixed(wish_list.rows), (edit frame) => {
+    wish_list.draw(edit frame, state.puzzle.wishes, shown.pantry, shown.preview())
+  })
+
   cursor_keys(edit state)
   hand_keys(edit state)
+  if ui.is_pressed(:char('e')) { state.end_season() }
 }
 
 fn cursor_color(state: App) -> tui.Color {
@@ -77,13 +83,19 @@ fn status_line(state: App) {
   }
 }
 
-fn header(state: App) {
+fn header(state: App, shown: Game) {
   now = state.game
   moves = "●".repeat(now.moves_left) + "○".repeat(moves_per_season - now.moves_left)
-  ui.row(gap: 3, padding: (1, 0), () => {
+  ui.row(gap: 2, padding: (1, 0), () => {
     ui.label("Pepper Needs a Tree", style: Style { color: :green, bold: true })
-    ui.label("Season {now.seasons_done + 1} of {season_count}")
-    ui.label("Moves {moves}")
+    ui.spacer()
+    if not now.is_over() {
+      ui.label("Season {now.seasons_done + 1} of {season_count}")
+      ui.label("Moves {moves}")
+      ui.label("Harvest +{shown.preview().total()}", style: Style { color: :yellow, bold: true })
+    }
+
+    ui.label("Score {state.score()}")
   })
 }
 

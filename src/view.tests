@@ -90,3 +90,27 @@ test "undo takes back this season's moves, one at a time" {
   expect player.state.game == after_one and player.state.hand is :empty
   expect player.press("uu").contains("No move has been made") and player.state.game == start
 }
+
+test "the harvest that's previewed is the one that's gathered" {
+  var player = Player.new()
+  preview = player.press("1\r2\reeeee")
+  expect preview.contains("Season 6 of 12") and preview.contains("Harvest +5")
+  expect preview.contains(" 1+3/") and preview.contains(" 4+2/")
+
+  after = player.press("e")
+  expect after.contains("You gathered 5 baskets: 3 pepper, 2 areca.")
+  expect after.contains(" 4+2/") and after.contains(" 6+2/")
+}
+
+test "the season can't end while a plant is being tried out" {
+  var player = Player.new()
+  screen = player.press("1e")
+  expect screen.contains("Put the plant down") and screen.contains("Season 1 of 12")
+}
+
+test "a tree that has rooted can't be lifted, and undo doesn't reach back past a harvest" {
+  var player = Player.new()
+  expect player.press("1\re").contains("roots in 1 season")
+  expect player.press("u").contains("No move has been made")
+  expect player.press("e\r").contains("That tree has rooted") and player.state.hand is :empty
+}

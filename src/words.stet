@@ -1,6 +1,7 @@
 // The sentences that the screen shows.
 import ./app { Notice }
 import ./game { Game, season_count }
+import ./harvest { Baskets }
 import ./plants { Plant, seasons_to_root }
 import ./species { Layer, Species }
 
@@ -47,6 +48,8 @@ pub fn notice(what: Notice) -> Text {
   match what {
     :refused(reason) => refusal(reason)
     :nothing_to_undo => "No move has been made this season."
+    :hand_is_full => "Put the plant down with Enter, or back with Esc, before the season ends."
+    :gathered(baskets) => "You gathered {listing(baskets)}"
   }
 }
 
@@ -56,4 +59,12 @@ pub fn outlook(now: Game) -> Text {
   monsoon = game.monsoon_after(next)
   seedlings = now.nursery[next]
   "Next season is {monsoon.title} ☼{monsoon.sun}, with {seedlings[0]}, {seedlings[1]} and {seedlings[2]}."
+}
+
+// The largest crops come first, in case the line is cut short.
+pub fn listing(baskets: Baskets) -> Text {
+  if baskets.total() == 0 { return "nothing." }
+  crops = Species.all.filter(kind => baskets.of(kind) > 0).sorted_by(kind => -baskets.of(kind))
+  counts = crops.map(kind => "{baskets.of(kind)} {kind}")
+  "{baskets.total().with_noun("basket", "baskets")}: {counts.join(", ")}."
 }

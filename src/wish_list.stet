@@ -1,0 +1,54 @@
+// The household's wishes, one to a row, with how far each crop has come.
+import extra/tui { Frame, Style }
+import ./harvest { Baskets }
+import ./household { Need, Wishes }
+
+pub const rows = household.wish_count
+const bar_width = 6
+
+fn filled_cells(baskets: Size, need: Need) -> Int {
+  bar_width * min(baskets, need.amount) / need.amount
+}
+
+// The bar is solid for what's in the pantry, and shaded for what this season will add.
+fn draw_need(
+  edit frame: Frame,
+  column: Int,
+  row: Int,
+  need: Need,
+  pantry: Baskets,
+  preview: Baskets,
+) {
+  stored = pantry.of(need.crop)
+  coming = preview.of(need.crop)
+  solid = filled_cells(stored, need)
+  shaded = filled_cells(stored + coming, need) - solid
+  text = Style { color: if need.is_met(pantry) { :green } else { :usual } }
+
+  frame.put(column, row, need.crop.name.pad_end(9), text)
+  frame.append("█".repeat(solid), Style { color: :green })
+  frame.append("▒".repeat(shaded), Style { color: :yellow })
+  frame.append("·".repeat(bar_width - solid - shaded), Style { dim: true })
+  frame.append(" {stored}", text)
+  if coming > 0 {
+    frame.append("+{coming}", Style { color: :yellow, bold: true })
+  }
+
+  frame.append("/{need.amount}", text)
+}
+
+pub fn draw(edit frame: Frame, wishes: Wishes, pantry: Baskets, preview: Baskets) {
+  for row, wish in wishes {
+    is_met = wish.is_met(pantry)
+    if is_met {
+      frame.put(1, row, "✓", Style { color: :green, bold: true })
+    } else {
+      frame.put(1, row, wish.dish.purpose.name, Style { dim: true })
+    }
+
+    frame.put(7, row, wish.dish.title, Style { color: if is_met { :green } else { :usual } })
+    for at, need in wish.needs {
+      draw_need(edit frame, 28 + 26 * at, row, need, pantry, preview)
+    }
+  }
+}
