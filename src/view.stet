@@ -4,6 +4,7 @@ import extra/tui { Style }
 import ./app { App }
 import ./board
 import ./game { Game, moves_per_season, season_count }
+import ./picture
 import ./wish_list
 import ./words
 
@@ -31,6 +32,7 @@ pub fn show(edit state: App) {
 fn garden_screen(edit state: App) {
   shown = state.shown()
   header(state, shown)
+  scenery(state, shown)
   ui.canvas(height: :fixed(board.rows), (edit frame) => {
     board.draw(edit frame, shown.garden.row, shown.monsoon().sun)
     board.draw_cursor(edit frame, state.cursor, cursor_color(state))
@@ -49,6 +51,18 @@ fn garden_screen(edit state: App) {
   cursor_keys(edit state)
   hand_keys(edit state)
   if ui.is_pressed(:char('e')) { state.end_season() }
+}
+
+fn scenery(state: App, shown: Game) {
+  monsoon = shown.monsoon()
+  ui.canvas(height: :fixed(picture.rows), (edit frame) => {
+    picture.draw(edit frame, shown.garden.row, monsoon.sun)
+    if not shown.is_over() {
+      frame.put(1, 0, "{monsoon.title} ☼{monsoon.sun}", Style { color: :yellow, bold: true })
+    }
+
+    frame.put(1, 2, "#{state.puzzle.number}", Style { dim: true })
+  })
 }
 
 fn cursor_color(state: App) -> tui.Color {
