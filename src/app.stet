@@ -12,12 +12,15 @@ pub type Hand = empty | seedling(TrayIndex) | lifted(Spot)
 // What came of the last key, if that needs saying.
 pub type Notice = refused(game.Refusal) | nothing_to_undo | hand_is_full | gathered(Baskets)
 
+pub type Popup = leaving
+
 pub type App {
   pub readonly puzzle: Puzzle,
   pub readonly game: Game,
   pub readonly cursor: Spot = Spot { plot: plot_count / 2, layer: :tall },
   pub readonly hand: Hand = :empty,
   pub readonly notice: Notice? = none,
+  pub popup: Popup? = none,
   before_moves: List<Game> = [],  // The game as it was before each of this season's moves.
 }
 
@@ -94,6 +97,9 @@ pub fn App.end_season(edit self) {
   @notice = :gathered(@game.end_season())
   @before_moves.clear()
 }
+
+// Returns whether leaving now would throw away any play.
+pub fn App.is_under_way(self) -> Bool { not @game.is_over() and @game != Game.new(@puzzle.nursery) }
 
 pub fn App.score(self) -> Int { household.score(@puzzle.wishes, @game.pantry) }
 

@@ -4,7 +4,9 @@ import extra/tui { Style }
 import ./app { App }
 import ./board
 import ./game { Game, moves_per_season, season_count }
+import ./household
 import ./picture
+import ./puzzle
 import ./wish_list
 import ./words
 
@@ -21,18 +23,26 @@ pub fn show(edit state: App) {
     } else {
       ui.column(
         padding: ((columns - width) / 2, (rows - height) / 2),
-        () => garden_screen(edit state),
+        () => whole_screen(edit state),
       )
     }
   })
 
-  if ui.is_pressed(:char('q')) { ui.quit() }
+  if ui.is_pressed(:char('q')) {
+    if state.is_under_way() { state.popup = :leaving } else { ui.quit() }
+  }
+
+  if state.popup is :leaving { leaving_dialog(edit state) }
 }
 
-fn garden_screen(edit state: App) {
+fn whole_screen(edit state: App) {
   shown = state.shown()
   header(state, shown)
   scenery(state, shown)
+  if shown.is_over() { results(edit state) } else { season(edit state, shown) }
+}
+
+fn season(edit state: App, shown: Game) {
   ui.canvas(height: :fixed(board.rows), (edit frame) => {
     board.draw(edit frame, shown.garden.row, shown.monsoon().sun)
     board.draw_cursor(edit frame, state.cursor, cursor_color(state))
@@ -44,13 +54,68 @@ fn garden_screen(edit state: App) {
     status_line(state)
   })
 
-  ui.canvas(height: :fixed(wish_list.rows), (edit frame) => {
-    wish_list.draw(edit frame, state.puzzle.wishes, shown.pantry, shown.preview())
-  })
+  wishes(state, shown)
+  key_line([
+    ("1-3", "seedling"),
+    ("←↑↓→", "point"),
+    ("Enter", "lift/put"),
+    ("u", "undo"),
+    ("e", "end season"),
+    ("q", "quit"),
+  ])
 
   cursor_keys(edit state)
   hand_keys(edit state)
   if ui.is_pressed(:char('e')) { state.end_season() }
+}
+
+fn results(edit state: App) {
+  ui.column(height: :fixed(board.rows + 3), padding: (1, 0), () => {
+    ui.label(
+      "Twelve seasons have passed. You scored {state.score()} out of {household.full_marks}.",
+      style: Style { bold: true },
+    )
+    ui.text(words.verdict(state.score()), style: Style { color: :green })
+    ui.label("")
+    if state.notice is :gathered(last) { ui.text("The last season gave {words.listing(last)}") }
+    ui.label("")
+    ui.text("In all, the garden gave {words.listing(state.game.pantry)}")
+  })
+
+  wishes(state, state.game)
+  key_line([("r", "replay this garden"), ("n", "new garden"), ("q", "quit")])
+  start_over_keys(edit state)
+}
+
+fn leaving_dialog(edit state: App) {
+  ui.dialog("leave", "Leave this garden?", width: :fixed(60), () => {
+    ui.text(" A game isn't saved.")
+    key_line([("q", "quit"), ("r", "replay it"), ("n", "new garden"), ("Esc", "keep playing")])
+    if ui.is_pressed(:char('q')) { ui.quit() }
+    if ui.is_pressed(:escape) { state.popup = none }
+    start_over_keys(edit state)
+  })
+}
+
+fn start_over_keys(edit state: App) {
+  if ui.is_pressed(:char('r')) { state = App.new(state.puzzle) }
+  if ui.is_pressed(:char('n')) { state = App.new(puzzle.deal(puzzle.random_number())) }
+}
+
+fn key_line(keys: [(Str, Str)]) {
+  var runs = List<tui.Run>()
+  for (key, action) in keys {
+    runs.push(tui.Run { text: " {key}", style: Style { color: :cyan, bold: true } })
+    runs.push(tui.Run { text: " {action} " })
+  }
+
+  ui.styled_text(runs, wraps: false)
+}
+
+fn wishes(state: App, shown: Game) {
+  ui.canvas(height: :fixed(wish_list.rows), (edit frame) => {
+    wish_list.draw(edit frame, state.puzzle.wishes, shown.pantry, shown.preview())
+  })
 }
 
 fn scenery(state: App, shown: Game) {

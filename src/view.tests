@@ -1,6 +1,5 @@
 // A Session runs the view with no terminal.
 import ./plants { Spot }
-import ./puzzle
 
 const left = "\x1b[D"
 const down = "\x1b[B"
@@ -113,4 +112,48 @@ test "a tree that has rooted can't be lifted, and undo doesn't reach back past a
   expect player.press("1\re").contains("roots in 1 season")
   expect player.press("u").contains("No move has been made")
   expect player.press("e\r").contains("That tree has rooted") and player.state.hand is :empty
+}
+
+fn keys_to_reach(plot: Int) -> Text { "hhhhhh" + "l".repeat(plot) }
+
+fn keys_for(move: game.Move) -> Text {
+  match move {
+    :plant(chosen, plot) => "{chosen + 1}{keys_to_reach(plot)} "
+    :transplant(from, to) =>
+      "kkk{"j".repeat(Int(from.layer))}{keys_to_reach(from.plot)} {keys_to_reach(to)} "
+  }
+}
+
+test "a garden's solution, typed in, wins it" {
+  var player = Player.new(), screen = ""
+  player.state = App.new(puzzle.deal(each(1, 2, 3)))
+  for moves in copy player.state.puzzle.solution {
+    screen = player.press(moves.map(keys_for).join("") + "e")
+  }
+
+  expect screen.contains("You scored 100 out of 100.") and screen.count("✓") == 4
+  expect not screen.contains("+")  // There's no thirteenth harvest to preview.
+  _ = player.press("q")
+  expect player.session.has_quit()
+}
+
+test "after the last season, r replays the garden and n deals one" {
+  var player = Player.new()
+  first = player.press("")
+  ending = player.press("e".repeat(12))
+  expect ending.contains("You scored 0 out of 100.") and ending.contains("gave nothing.")
+  expect player.press("e1 u") == ending
+  expect player.press("r") == first
+
+  Random.below.answer_next(41)
+  expect player.press("e".repeat(12) + "n").contains("#42")
+}
+
+test "q asks before it throws a game away" {
+  var player = Player.new()
+  planted = player.press("1\r")
+  expect player.press("qe").contains("Leave this garden?") and not player.session.has_quit()
+  expect player.press("\x1b") == planted
+  _ = player.press("qq")
+  expect player.session.has_quit()
 }

@@ -68,3 +68,11 @@ pub fn listing(baskets: Baskets) -> Text {
   counts = crops.map(kind => "{baskets.of(kind)} {kind}")
   "{baskets.total().with_noun("basket", "baskets")}: {counts.join(", ")}."
 }
+
+pub table verdict(score: Int) -> Str {
+  100     => "Every pot is full, and every basket has gone out. Achchi asks you for cuttings."
+  85..=99 => "A generous garden. Only Achchi notices what's missing."
+  60..=84 => "The house eats well, though some things have to come from the market."
+  30..=59 => "There's a little for the pot, and not much to share."
+  else    => "The neighbors kindly send over a curry."
+}
