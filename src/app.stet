@@ -12,7 +12,7 @@ pub type Hand = empty | seedling(TrayIndex) | lifted(Spot)
 // What came of the last key, if that needs saying.
 pub type Notice = refused(game.Refusal) | nothing_to_undo | hand_is_full | gathered(Baskets)
 
-pub type Popup = leaving
+pub type Popup = leaving | rules | almanac
 
 pub type App {
   pub readonly puzzle: Puzzle,

@@ -1,9 +1,10 @@
 // What the screen shows, and what each key does.
 import extra/term_ui as ui
 import extra/tui { Style }
-import ./app { App }
+import ./app { App, Popup }
 import ./board
 import ./game { Game, moves_per_season, season_count }
+import ./help
 import ./household
 import ./picture
 import ./puzzle
@@ -32,7 +33,13 @@ pub fn show(edit state: App) {
     if state.is_under_way() { state.popup = :leaving } else { ui.quit() }
   }
 
-  if state.popup is :leaving { leaving_dialog(edit state) }
+  if ui.is_pressed(:char('?')) { state.popup = :rules }
+  match state.popup {
+    some(:leaving) => leaving_dialog(edit state)
+    some(:rules) => help_dialog(edit state, "How to play", ("almanac", :almanac), help.show_rules)
+    some(:almanac) => help_dialog(edit state, "Almanac", ("how to play", :rules), help.show_almanac)
+    none => {}
+  }
 }
 
 fn whole_screen(edit state: App) {
@@ -61,6 +68,7 @@ fn season(edit state: App, shown: Game) {
     ("Enter", "lift/put"),
     ("u", "undo"),
     ("e", "end season"),
+    ("?", "help"),
     ("q", "quit"),
   ])
 
@@ -94,6 +102,16 @@ fn leaving_dialog(edit state: App) {
     if ui.is_pressed(:char('q')) { ui.quit() }
     if ui.is_pressed(:escape) { state.popup = none }
     start_over_keys(edit state)
+  })
+}
+
+fn help_dialog(edit state: App, title: Str, other: (Str, Popup), page: fn()) {
+  ui.dialog(title, title, width: :fixed(width), () => {
+    page()
+    ui.label("")
+    key_line([("?", other.0), ("Esc", "back to the garden")])
+    if ui.is_pressed(:char('?')) { state.popup = other.1 }
+    if ui.is_pressed(:escape) or ui.is_pressed(:char('q')) { state.popup = none }
   })
 }
 
@@ -155,6 +173,10 @@ fn status_line(state: App) {
     ui.label(words.refusal(reason), style: Style { color: :yellow })
   } else if state.hand is not :empty {
     ui.label("This is how it would be. Enter puts it here, and Esc puts it back.", style: Style {
+      color: :green,
+    })
+  } else if not state.is_under_way() {
+    ui.label("Pepper needs a tree. Press 1 to take one, or ? to read how to play.", style: Style {
       color: :green,
     })
   } else {

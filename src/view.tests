@@ -157,3 +157,17 @@ test "q asks before it throws a game away" {
   _ = player.press("qq")
   expect player.session.has_quit()
 }
+
+test "? turns between the rules and the almanac, which both fit the screen" {
+  var player = Player.new()
+  garden = player.press("")
+  expect garden.contains("? help  q quit")
+  rules = player.press("?")
+  expect rules.contains("Grow what")
+    and rules.contains("back to the garden")
+    and not rules.contains("…")
+  almanac = player.press("?")
+  expect almanac.contains("jak       tall    ☼7-9   4         5     2·4·2")
+  expect almanac.contains("back to the garden") and not almanac.contains("…")
+  expect player.press("1e\x1b") == garden
+}
