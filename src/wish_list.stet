@@ -10,7 +10,7 @@ fn filled_cells(baskets: Size, need: Need) -> Int {
   bar_width * min(baskets, need.amount) / need.amount
 }
 
-// The bar is solid for what's in the pantry, and shaded for what this season will add.
+// The bar is solid for what's in the pantry, and hollow for what this season will add.
 fn draw_need(
   edit frame: Frame,
   column: Int,
@@ -22,13 +22,13 @@ fn draw_need(
   stored = pantry.of(need.crop)
   coming = preview.of(need.crop)
   solid = filled_cells(stored, need)
-  shaded = filled_cells(stored + coming, need) - solid
+  hollow = filled_cells(stored + coming, need) - solid
   text = Style { color: if need.is_met(pantry) { :green } else { :usual } }
 
   frame.put(column, row, need.crop.name.pad_end(9), text)
-  frame.append("█".repeat(solid), Style { color: :green })
-  frame.append("▒".repeat(shaded), Style { color: :yellow })
-  frame.append("·".repeat(bar_width - solid - shaded), Style { dim: true })
+  frame.append("■".repeat(solid), Style { color: :green })
+  frame.append("□".repeat(hollow), Style { color: :yellow })
+  frame.append("·".repeat(bar_width - solid - hollow), Style { dim: true })
   frame.append(" {stored}", text)
   if coming > 0 {
     frame.append("+{coming}", Style { color: :yellow, bold: true })

@@ -70,7 +70,7 @@ pub fn listing(baskets: Baskets) -> Text {
 }
 
 pub table verdict(score: Int) -> Str {
-  100     => "Every pot is full, and every basket has gone out. Achchi asks you for cuttings."
+  100     => "Every pot is full and every gift is given. Achchi asks you for cuttings."
   85..=99 => "A generous garden. Only Achchi notices what's missing."
   60..=84 => "The house eats well, though some things have to come from the market."
   30..=59 => "There's a little for the pot, and not much to share."
