@@ -1,3 +1,6 @@
+import random
+import ./species { Layer }
+
 fn game_of(seedlings: [Species; tray_size]) -> Game { Game.new([seedlings; season_count]) }
 
 test "a season has three moves, and each seedling is planted once" {
@@ -24,4 +27,134 @@ test "pepper on an areca palm, through a whole game" {
   expect game.pantry.of(:pepper) == 22 and game.pantry.of(:areca) == 18
   expect game.play(:plant(2, 1)) fails :game_over
   expect game.preview().total() == 0
+}
+
+// A slow, plain version of the rules as the help page gives them. It keeps a flat list of plants,
+// and takes nothing from the game but the numbers in the table of species.
+data ModelPlant { kind: Species, plot: Int, height: Int = 1, age: Int = 0 }
+
+type Model { plants: List<ModelPlant> = [], used: List<Int> = [], moves: Int = 0, season: Int = 1 }
+
+fn Model.find(self, plot: Int, layer: Layer) -> Size? {
+  @plants.find_where(plant => plant.plot == plot and plant.kind.layer == layer)
+}
+
+fn Model.has_room(self, plot: Int, layer: Layer) -> Bool {
+  @find(plot, layer) is none and (layer != :vine or @find(plot, :tall) is not none)
+}
+
+fn Model.light_on(self, plant: ModelPlant) -> Int {
+  var level = if @season % 2 == 1 { 9 } else { 8 }
+  for other in @plants {
+    is_above = match (other.kind.layer, plant.kind.layer) {
+      (:tall, :tall) => other.height > plant.height
+      (:tall, _) | (:middle, :ground) => true
+      else => false
+    }
+
+    if not is_above or (other.plot - plant.plot).abs() > 1 { continue }
+    shade = if other.plot == plant.plot { other.kind.shade } else { other.kind.side }
+    level -= if other.height < other.kind.ripe { shade.ceil_div(2) } else { shade }
+  }
+
+  max(level, 0)
+}
+
+fn Model.units_off(self, plant: ModelPlant) -> Int {
+  level = @light_on(plant)
+  max(max(plant.kind.low - level, level - plant.kind.high), 0)
+}
+
+fn Model.baskets(self, kind: Species) -> Int {
+  @plants.filter(plant => plant.kind == kind and plant.height >= kind.ripe).sum(plant => {
+    full = if kind.layer == :vine { plant.height - 1 } else { 2 }
+    match @units_off(plant) {
+      0 => full
+      1 => full / 2
+      else => 0
+    }
+  })
+}
+
+fn Model.trim_vines(edit self) {
+  for at in 0..@plants.size {
+    if @plants[at].kind.layer == :vine and @find(@plants[at].plot, :tall) is some(tree) {
+      @plants[at].height = min(@plants[at].height, @plants[tree].height)
+    }
+  }
+}
+
+fn Model.play(edit self, move: Move, seedlings: [Species]) -> Bool {
+  if @moves == 3 { return false }
+  match move {
+    :plant(chosen, plot) => {
+      if @used.has(chosen) or not @has_room(plot, seedlings[chosen].layer) { return false }
+      @plants.push(ModelPlant { kind: seedlings[chosen], plot })
+      @used.push(chosen)
+    }
+    :transplant(from, to) => {
+      at = @find(from.plot, from.layer) else return false
+      if from.layer is :tall | :middle and @plants[at].age >= 2 { return false }
+      if not @has_room(to, from.layer) { return false }
+      if from.layer is :tall and @find(from.plot, :vine) is some(vine) { @plants[vine].plot = to }
+      @plants[at].plot = to
+      @trim_vines()
+    }
+  }
+
+  @moves += 1
+  true
+}
+
+fn Model.end_season(edit self) {
+  @plants = @plants.map(plant => {
+    grows = @units_off(plant) <= 1 and plant.height < plant.kind.top
+    ModelPlant { ..plant, height: plant.height + if grows { 1 } else { 0 }, age: plant.age + 1 }
+  })
+
+  @plants.retain(
+    plant => plant.age < 4 or plant.kind is not :chili | :turmeric | :gotukola | :ginger
+  )
+  @trim_vines()
+  (@used, @moves, @season) = ([], 0, @season + 1)
+}
+
+fn plants_in(game: Game) -> List<ModelPlant> {
+  var found = List<ModelPlant>()
+  for plot, stack in game.garden.row {
+    for layer in Layer.all {
+      plant = stack.get(layer) else continue
+      found.push(ModelPlant { kind: plant.kind, plot, height: plant.height, age: plant.age })
+    }
+  }
+
+  found
+}
+
+fn random_move(edit rng: random.Rng) -> Move {
+  to = rng.below(7)
+  if rng.below(3) == 0 { return :plant(rng.below(3), to) }
+  :transplant(Spot { plot: rng.below(7), layer: Layer.all[rng.below(4)] }, to)
+}
+
+test "a whole game agrees with the plain model" (seed: u32) {
+  var rng = random.new(seed), nursery: Nursery = [[Species.jak; tray_size]; season_count]
+  for edit tray in nursery {
+    for edit kind in tray { kind = Species.all[rng.below(Species.all.size)] }
+  }
+
+  var game = Game.new(nursery), model = Model {}
+  for seedlings in nursery {
+    for _ in 0..15 {
+      move = random_move(edit rng)
+      if model.play(move, seedlings) { game.play(move) } else { expect game.play(move) fails _ }
+    }
+
+    gathered = game.end_season()
+    for kind in Species.all { expect gathered.of(kind) == model.baskets(kind) }
+    model.end_season()
+    expect plants_in(game) == model.plants.sorted_by(plant => (plant.plot, Int(plant.kind.layer)))
+  }
+
+  expect game.is_over()
 }
