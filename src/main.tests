@@ -40,3 +40,10 @@ test "a garden's number has to be a whole number from 0 up" {
   Env.arguments = ["--garden", each("-1", "x", "1.5", "99999999999999999999")]
   expect main() == 2
 }
+
+test "--garden chooses the garden" {
+  run_as_written()
+  Env.arguments = ["--garden", "72057594037927936"]
+  Stdin.after(1s, "q")
+  expect main() == 0 and Stdout.out.contains("#72057594037927936")
+}

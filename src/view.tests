@@ -1,4 +1,5 @@
 // A Session runs the view with no terminal.
+import random
 import ./plants { Spot }
 
 const left = "\x1b[D"
@@ -170,4 +171,61 @@ test "? turns between the rules and the almanac, which both fit the screen" {
   expect almanac.contains("jak       tall    ☼7-9   4         5     2·4·2")
   expect almanac.contains("back to the garden") and not almanac.contains("…")
   expect player.press("1e\x1b") == garden
+}
+
+// Returns the number that follows a piece of text on the screen.
+fn number_after(screen: Str, lead: Str) -> Int {
+  rest = screen.cut_text(lead).1 else panic("the screen doesn't show {lead}")
+  rest[..rest.skip(0, ascii_set("0123456789"))].to_int() else panic("no number follows {lead}")
+}
+
+// Adds up the +N in the grid's cells.
+fn grid_total(screen: Str) -> Int {
+  grid = screen.lines()[1 + picture.rows..1 + picture.rows + board.rows].join("\n")
+  [1, 2, 3, 4, 5].sum(baskets => baskets * grid.count("+{baskets}"))
+}
+
+const first_garden = puzzle.deal(1)
+
+test "whatever is typed, previews come true, rooted trees stay and the lines fit" (seed: u32) {
+  keys = [
+    "1", "2", "3", "1 ", "2 ", "3 ", " ", " ", "h", "hh", "l", "ll", "j", "k", "u", "\x1b", "e",
+  ]
+  var rng = random.new(seed)
+  var player = Player { state: App.new(first_garden), session: ui.Session.new((width, height)) }
+  var screen = player.press("")
+  while not player.state.game.is_over() {
+    before = player.state.game
+    preview = number_after(screen, "Harvest +")
+    expect grid_total(screen) == preview
+
+    screen = player.press(keys[rng.below(keys.size)])
+    after = player.state.game
+    has_ended = after.seasons_done != before.seasons_done
+    expect after.pantry.total() == before.pantry.total() + if has_ended { preview } else { 0 }
+    for plot, stack in before.garden.row {
+      for tree in [stack.tall, stack.middle] {
+        if tree is some(old_tree) and old_tree.age >= 2 {
+          expect after.garden.row[plot].get(old_tree.kind.layer)?.kind == old_tree.kind
+        }
+      }
+    }
+
+    // Only a long list of what was gathered may be cut short.
+    expect screen.lines().all(line => line.contains("You gathered") or not line.contains("…"))
+  }
+}
+
+test "a screen of any size can be drawn" (columns: u8, rows: u8) {
+  var player = Player {
+    state: App.new(first_garden),
+    session: ui.Session.new((Int(columns), Int(rows))),
+  }
+
+  screen = player.press("1 ")
+  if columns >= width and rows >= height {
+    expect screen.contains("areca*") and screen.contains("q quit")
+  }
+
+  _ = player.press("?")
 }

@@ -1,6 +1,7 @@
 // Types into the built program, PROGRAM, on a terminal of its own, and checks what it draws.
 //
-// Keep this to starting, a key or two and quitting. Test whole screens with a ui.Session.
+// It plays one short game to its end. Whole screens are tested with a ui.Session, in
+// src/view.tests.
 import exec
 import net
 import settings
@@ -29,6 +30,12 @@ fn main() {
   terminal = Exec.stream(child, :input) else panic("it has no terminal")
   var screen = tui.Pane.new(80, 24, 0)
   wait_for(terminal, edit screen, "Season 1 of 12")
+
+  // Every garden begins with a tall tree and a pepper vine.
+  terminal.add("1\r2\r".bytes)
+  wait_for(terminal, edit screen, "2 planted")
+  terminal.add("e".repeat(12).bytes)
+  wait_for(terminal, edit screen, "Twelve seasons have passed")
   terminal.add("q".bytes)
 
   // Read to the end, since it can't end while the terminal's buffer is full.
