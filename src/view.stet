@@ -144,7 +144,8 @@ fn scenery(state: App, shown: Game) {
       frame.put(1, 0, "{monsoon.title} ☼{monsoon.sun}", Style { color: :yellow, bold: true })
     }
 
-    frame.put(1, 2, "#{state.puzzle.number}", Style { dim: true })
+    // A long number runs over the soil, where it hides no plant.
+    frame.put(1, picture.rows - 1, "#{state.puzzle.number}", Style { dim: true })
   })
 }
 
