@@ -73,6 +73,15 @@ pub fn Game.refusal_to_move(self) -> Refusal? {
   if @is_over() { :game_over } else if @moves_left == 0 { :no_moves } else { none }
 }
 
+spec fn is_allowed(game: Game, move: Move) -> Bool {
+  match move {
+    :plant(chosen, plot) =>
+      game.tray[chosen] is some(kind) and garden.has_room(game.garden.row[plot], kind.layer)
+    :transplant(from, to) =>
+      game.garden.refusal_to_lift(from) is none and garden.has_room(game.garden.row[to], from.layer)
+  }
+}
+
 pub fn Game.play(edit self, move: Move) {
   claim if fails { self == old self }
   claim if succeeds {
@@ -80,6 +89,19 @@ pub fn Game.play(edit self, move: Move) {
   }
 
   claim @seasons_done == old @seasons_done and @pantry == old @pantry
+
+  // While there's a move left, only the garden's own rules refuse one.
+  claim succeeds == (old @seasons_done < 12 and old @moves_left > 0 and is_allowed(old self, move))
+
+  // Every plant is still in the garden: where it was, or in the plot that it was carried to.
+  claim every spot: Spot {
+    if (old @garden).get(spot) is some(plant) {
+      @garden.get(spot) == some(plant)
+        or (move is :transplant(from, to)
+          and from.plot == spot.plot
+          and @garden.row[to].get(spot.layer)?.kind == plant.kind)
+    }
+  }
 
   // A seedling leaves the tray just when it goes into the garden.
   claim every at in 0..tray_size {

@@ -66,7 +66,7 @@ pub fn Garden.refusal_to_lift(self, spot: Spot) -> Refusal? {
   if plant.is_rooted() { :rooted } else { none }
 }
 
-spec fn has_room(plot: Plot, layer: Layer) -> Bool {
+pub spec fn has_room(plot: Plot, layer: Layer) -> Bool {
   plot.get(layer) is none and (layer != :vine or plot.tall is not none)
 }
 
