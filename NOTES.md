@@ -15,3 +15,22 @@
 5. A move costs me one move, and never loses a plant. One that's refused costs nothing.
 6. The game ends after twelve seasons, and I get full marks just when every hope is met.
 7. Every garden that I'm dealt can be won.
+
+## Other rules
+- Seasons alternate between Yala, with a sun of 9, and Maha, with 8. Light never falls below 0.
+- A vine has a place of its own under the tall tree's crown, with the middle layer's light. Vines and
+  ground plants have no crown. A tall tree also shades a shorter tall tree in the next plot.
+- A tree that's too short to bear casts half its shade, rounded up.
+- A plant in light that it likes bears 2 baskets once it's ripe, and a vine its height less one. One
+  unit off, it grows but bears half, rounded down. Further off, it neither grows nor bears.
+- A season's harvest is gathered first, and then each plant grows by one, in that same light.
+- Chili, turmeric, gotukola and ginger are cleared after four seasons. Nothing else can be removed.
+- Each season brings three different seedlings and three moves. Neither carries over. The first brings
+  a tall tree and pepper, and only the short-lived crops come too late to bear.
+- A transplant keeps a plant's age. A tall sapling takes its vine along, and a vine that's moved to a
+  shorter tree is cut back to its height.
+- The season can't end while a plant is held, since the screen then previews a move that isn't made.
+- The household has two wishes to cook and two to share, for eight different crops, always with pepper.
+  Each amount is nine tenths of what the built-in planner harvests from the same seedlings.
+- A crop earns its share of 10 points, rounded down, and a whole wish 5 more. A surplus earns nothing.
+- A game isn't saved, so q asks first once play has begun. Ctrl-C leaves at once, with exit code 130.
