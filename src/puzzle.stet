@@ -1,5 +1,4 @@
 // Deals a numbered garden: the seedlings of each season, and hopes that they can meet.
-import arrays
 import random { Rng }
 import ./game { Nursery, season_count, tray_size }
 import ./harvest { Baskets }
@@ -105,11 +104,17 @@ fn need_for(crop: Species, pantry: Baskets) -> Need {
   Need { crop, amount: Amount(pantry.of(crop) * hoped_percent / 100) }
 }
 
+fn wish_for(dish: Dish, pantry: Baskets) -> Wish {
+  Wish { dish, needs: [need_for(dish.first, pantry), need_for(dish.second, pantry)] }
+}
+
 fn wishes_for(menu: Menu, pantry: Baskets) -> Wishes {
   claim household.score(result, pantry) == full_marks
 
-  arrays.map(menu, dish => Wish {
-    dish,
-    needs: [need_for(dish.first, pantry), need_for(dish.second, pantry)],
-  })
+  [
+    wish_for(menu[0], pantry),
+    wish_for(menu[1], pantry),
+    wish_for(menu[2], pantry),
+    wish_for(menu[3], pantry),
+  ]
 }
