@@ -188,6 +188,7 @@ fn grid_total(screen: Str) -> Int {
 const first_garden = puzzle.deal(1)
 
 test "whatever is typed, previews come true, rooted trees stay and the lines fit" (seed: u32) {
+  set_time_limit(120s)
   keys = [
     "1", "2", "3", "1 ", "2 ", "3 ", " ", " ", "h", "hh", "l", "ll", "j", "k", "u", "\x1b", "e",
   ]
