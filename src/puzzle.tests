@@ -1,9 +1,53 @@
+import codec
+import sha256
 import ./game { Game }
 import ./plants { plot_count }
 
 test "a number always deals the same garden, and the next deals another" {
   expect deal(7) == deal(7)
   expect deal(7).nursery != deal(8).nursery
+}
+
+// Returns all that a player gets from a deal: a line for each season, and then one for each wish.
+fn description(puzzle: Puzzle) -> List<Text> {
+  var lines: List<Text> = puzzle.nursery.map(tray => "{tray[0]} {tray[1]} {tray[2]}")
+  for wish in puzzle.wishes {
+    needs = wish.needs.map(need => "{need.amount} {need.crop}").join(", ")
+    lines.push("{wish.dish.purpose} {wish.dish.title}: {needs}")
+  }
+
+  lines
+}
+
+// Players pass numbers on to each other. If this test or the next one fails, a number no longer
+// gives the garden that it gave, so only update them for a change that's meant to do that.
+test "garden 4 is the one that it has always been" {
+  expect description(deal(4)) == [
+    "coconut pepper cardamom",
+    "pepper coconut gotukola",
+    "coconut cacao chili",
+    "cardamom areca clove",
+    "coffee cacao gotukola",
+    "cacao vanilla gotukola",
+    "coconut cardamom cacao",
+    "vanilla gotukola cardamom",
+    "vanilla turmeric chili",
+    "gotukola pepper ginger",
+    "gotukola chili ginger",
+    "chili turmeric gotukola",
+    "cook Peppery rasam: 72 pepper, 10 chili",
+    "cook Kola kenda: 36 coconut, 36 gotukola",
+    "share School fair sweets: 8 cacao, 19 cardamom",
+    "share Wedding iced coffee: 10 coffee, 9 vanilla",
+  ]
+}
+
+test "so are the first forty gardens, the last random one and the very last" {
+  var numbers: List<Size> = List.filled_by(40, number => number)
+  numbers.extend([9999, 1 << 56])
+  text = numbers.flat_map(number => description(deal(number))).join("\n")
+  expect Dish.all.all(dish => text.contains(dish.title))
+  expect codec.hex(sha256.sha256(text)[..8]) == "91f5e64a15266c85"
 }
 
 test "a deal is a fair one" {
