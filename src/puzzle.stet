@@ -25,6 +25,45 @@ pub type Puzzle {
 }
   claim planner.outcome(@nursery, @solution) is some(pantry)
     and household.score(@wishes, pantry) == full_marks
+    and every wish in @wishes { asks_nine_tenths(wish, pantry) }
+  claim is_fair_menu(@wishes.map(wish => wish.dish))
+  claim every season, tray in @nursery { is_fair_tray(tray, season) }
+
+// A wish is for its dish's two crops, and for nine tenths of this harvest of each, rounded down.
+spec fn asks_nine_tenths(wish: Wish, pantry: Baskets) -> Bool {
+  wish.needs[0].crop == wish.dish.first
+    and wish.needs[1].crop == wish.dish.second
+    and every need in wish.needs { need.amount == pantry.of(need.crop) * 9 / 10 }
+}
+
+// Two dishes are to cook and two to share, and they call for eight different crops, with pepper.
+spec fn is_fair_menu(menu: [Dish]) -> Bool {
+  every at, dish in menu {
+    (dish.purpose == :cook) == (at < 2)
+      and dish.first != dish.second
+      and every earlier in menu[..at] {
+        not uses_crop(earlier, dish.first) and not uses_crop(earlier, dish.second)
+      }
+  } and any dish in menu { uses_crop(dish, :pepper) }
+}
+
+spec fn uses_crop(dish: Dish, crop: Species) -> Bool { dish.first == crop or dish.second == crop }
+
+// A seedling starts at height 1, and grows by one a season at best.
+spec fn can_bear_in_time(kind: Species, seasons_done: Int) -> Bool {
+  last_harvest = 11
+  1 + (last_harvest - seasons_done) >= kind.ripe
+}
+
+spec fn is_fair_tray(tray: [Species; tray_size], seasons_done: Int) -> Bool {
+  tray[0] != tray[1]
+    and tray[0] != tray[2]
+    and tray[1] != tray[2]
+    and (seasons_done > 0 or (tray[0].layer == :tall and tray[1] == :pepper))
+    and every kind in tray {
+      can_bear_in_time(kind, seasons_done) or kind is :chili | :turmeric | :gotukola | :ginger
+    }
+}
 
 // It's short, so that it's easy to pass on to a friend.
 pub fn random_number() -> Size { 1 + Random.below(9999) }
@@ -45,18 +84,27 @@ pub fn deal(number: Size) -> Puzzle {
 }
 
 fn crops_of(dishes: [Dish]) -> List<Species> {
+  claim result.size == 2 * dishes.size
+  claim every at, dish in dishes {
+    result[2 * at] == dish.first and result[2 * at + 1] == dish.second
+  }
+
   var crops = List<Species>()
   for dish in dishes { crops.extend([dish.first, dish.second]) }
   crops
 }
 
 fn pick_dish(edit rng: Rng, purpose: Purpose) -> Dish {
+  claim result.purpose == purpose
+
   dishes = Dish.all.filter(dish => dish.purpose == purpose)
   rng.choice(dishes) else panic("there are dishes for each purpose")
 }
 
 // Returns none unless the dishes call for eight different crops, with pepper among them.
 fn pick_menu(edit rng: Rng) -> Menu? {
+  claim if result is some(menu) { is_fair_menu(menu) }
+
   menu = [
     pick_dish(edit rng, :cook),
     pick_dish(edit rng, :cook),
@@ -73,6 +121,8 @@ fn is_in_season(kind: Species, seasons_done: Int) -> Bool {
 }
 
 fn pick_seedling(edit rng: Rng, crops: [Species], is_allowed: fn(Species) -> Bool) -> Species {
+  claim is_allowed(result)
+
   var bag = List<Species>()
   for kind in Species.all {
     if is_allowed(kind) {
@@ -86,6 +136,8 @@ fn pick_seedling(edit rng: Rng, crops: [Species], is_allowed: fn(Species) -> Boo
 // A tray holds three different species. The first season brings a tall tree, and pepper to climb
 // it.
 fn pick_nursery(edit rng: Rng, crops: [Species]) -> Nursery {
+  claim every season, tray in result { is_fair_tray(tray, season) }
+
   var nursery: Nursery = [[Species.pepper; tray_size]; season_count]
   for season, edit tray in nursery {
     for at in 0..tray_size {
@@ -110,6 +162,7 @@ fn wish_for(dish: Dish, pantry: Baskets) -> Wish {
 
 fn wishes_for(menu: Menu, pantry: Baskets) -> Wishes {
   claim household.score(result, pantry) == full_marks
+  claim every at, wish in result { wish.dish == menu[at] and asks_nine_tenths(wish, pantry) }
 
   [
     wish_for(menu[0], pantry),

@@ -50,13 +50,34 @@ test "so are the first forty gardens, the last random one and the very last" {
   expect codec.hex(sha256.sha256(text)[..8]) == "91f5e64a15266c85"
 }
 
-test "a deal is a fair one" {
-  puzzle = deal(each(0, 1, 2, 3, 9999, 1 << 56))
+fn expect_fair(puzzle: Puzzle) {
   crops = crops_of(puzzle.wishes.map(wish => wish.dish))
   expect crops.has(:pepper) and Set.of(crops).size == 8
   expect puzzle.wishes.map(wish => wish.dish.purpose) == [Purpose.cook, :cook, :share, :share]
   expect puzzle.nursery[0][0].layer is :tall and puzzle.nursery[0][1] is :pepper
   expect puzzle.nursery.all(tray => Set.of(tray).size == 3)
+
+  // A seedling that's planted at once, and never stalls, is this high at the last harvest.
+  for season, tray in puzzle.nursery {
+    height = 12 - season
+    for kind in tray {
+      expect height >= kind.ripe or kind is :chili | :turmeric | :ginger
+    }
+  }
+
+  pantry = planner.outcome(puzzle.nursery, puzzle.solution) else panic("it was refused")
+  for wish in puzzle.wishes {
+    expect wish.needs.map(need => need.crop) == [wish.dish.first, wish.dish.second]
+    for need in wish.needs { expect need.amount == pantry.of(need.crop) * 9 / 10 }
+  }
+}
+
+test "a deal is a fair one" { expect_fair(deal(each(0, 1, 2, 3, 9999, 1 << 56))) }
+
+test "any number deals a fair garden, with that number on it" (number: Size) {
+  puzzle = deal(number)
+  expect puzzle.number == number
+  expect_fair(puzzle)
 }
 
 // Plants each seedling in a plot that's chosen blindly.
