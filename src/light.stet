@@ -44,6 +44,33 @@ spec fn lit(row: Row, plot: PlotIndex, layer: Layer, sun: Light) -> Int {
   at(row, Spot { plot, layer }, sun)
 }
 
+// What the crown in one layer of a plot takes from a spot in that plot, or beside it.
+spec fn taken(row: Row, spot: Spot, plot: Int, layer: Layer) -> Int {
+  if plot < 0 or plot >= plot_count { return 0 }
+  tree = row[plot].get(layer) else return 0
+  is_above = match (layer, spot.layer) {
+    (:tall, :tall) => tree.height > (row[spot.plot].tall?.height else 1)
+    (:tall, _) | (:middle, :ground) => true
+    else => false
+  }
+
+  if not is_above { return 0 }
+  shade = if plot == spot.plot { tree.kind.shade } else { tree.kind.side }
+  if tree.height < tree.kind.ripe { shade.ceil_div(2) } else { shade }
+}
+
+spec fn taken_nearby(row: Row, spot: Spot, layer: Layer) -> Int {
+  taken(row, spot, spot.plot - 1, layer)
+    + taken(row, spot, spot.plot, layer)
+    + taken(row, spot, spot.plot + 1, layer)
+}
+
+// A spot gets the sun, less what each crown above it takes, and never less than 0.
+pub proof fn is_sun_less_shade(row: Row, spot: Spot, sun: Light) {
+  claim at(row, spot, sun)
+    == max(sun - taken_nearby(row, spot, :tall) - taken_nearby(row, spot, :middle), 0)
+}
+
 // No layer is brighter than the sun, or than the layer above it.
 pub proof fn fades_downward(row: Row, plot: PlotIndex, sun: Light) {
   claim sun >= lit(row, plot, :tall, sun) >= lit(row, plot, :vine, sun)

@@ -45,7 +45,13 @@ pub fn Species.lifespan(self) -> Size? {
 // A plant copes with light that's one unit off what it likes, and stalls in anything worse.
 pub type Mood = thriving | coping | stalled
 
+// How far this light is from any that the species likes.
+pub spec fn Species.units_off(self, light: Int) -> Int { max(max(@low - light, light - @high), 0) }
+
 pub fn Species.mood(self, light: Light) -> Mood {
+  claim (result == :thriving) == (@units_off(light) == 0)
+  claim (result == :stalled) == (@units_off(light) > 1)
+
   if @low <= light <= @high {
     :thriving
   } else if @low - 1 <= light <= @high + 1 {
