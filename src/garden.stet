@@ -49,7 +49,11 @@ pub table Refusal | message: Str {
   rooted          | "That tree has rooted, and can't be moved."
 }
 
-pub fn Garden.new() -> Garden { Garden { row: [Plot {}; plot_count] } }
+pub fn Garden.new() -> Garden {
+  claim every spot: Spot { result.get(spot) is none }
+
+  Garden { row: [Plot {}; plot_count] }
+}
 
 pub fn Garden.get(self, spot: Spot) -> Plant? { @row[spot.plot].get(spot.layer) }
 
@@ -89,6 +93,12 @@ spec fn is_same_plant(before: Plant?, after: Plant?) -> Bool {
   }
 }
 
+// The plant in this layer has this height, or if it's a vine, as much of it as its tree allows.
+spec fn stands_at(plot: Plot, layer: Layer, height: Int) -> Bool {
+  plant = plot.get(layer) else return false
+  plant.height == if layer == :vine { min(height, plot.tall?.height else 0) } else { height }
+}
+
 spec fn is_carried(lifted: Layer, layer: Layer) -> Bool {
   layer == lifted or (lifted == :tall and layer == :vine)
 }
@@ -109,6 +119,15 @@ pub fn Garden.transplant(edit self, from: Spot, to: PlotIndex) {
         is_same_plant((old @row)[from.plot].get(layer), @row[to].get(layer))
           and @row[from.plot].get(layer) is none
           and (old @row)[to].get(layer) is none
+      }
+    }
+  }
+
+  // It arrives as high as it was, unless it's a vine and its new tree is shorter.
+  claim if succeeds {
+    every layer: Layer {
+      if is_carried(from.layer, layer) and (old @row)[from.plot].get(layer) is some(plant) {
+        stands_at(@row[to], layer, plant.height)
       }
     }
   }
@@ -138,6 +157,7 @@ fn with_vine_cut_back(plot: Plot) -> Plot {
 // Lets a season pass. Each plant grows by the light that it had when the season began.
 pub fn Garden.grow(edit self, sun: Light) {
   claim every spot: Spot { has_aged((old self).get(spot), @get(spot)) }
+  claim has_grown(old @row, @row, sun)
 
   var next = copy @row
   for plot in 0..plot_count { next[plot] = grown_plot(@row, plot, sun) }
@@ -153,7 +173,39 @@ spec fn has_aged(before: Plant?, after: Plant?) -> Bool {
     and plant.height <= older.height <= plant.height + 1
 }
 
+// The garden is one season on, in this sun.
+pub spec fn has_grown(before: Row, after: Row, sun: Light) -> Bool {
+  every plot in 0..plot_count { has_plot_grown(before, plot, after[plot], sun) }
+}
+
+spec fn has_plot_grown(row: Row, plot: PlotIndex, after: Plot, sun: Light) -> Bool {
+  every layer: Layer {
+    if row[plot].get(layer) is some(plant) and not is_spent(plant) {
+      after.get(layer) is some(older)
+        and older.kind == plant.kind
+        and older.age == plant.age + 1
+        and stands_at(after, layer, next_height(plant, light.at(row, Spot { plot, layer }, sun)))
+    } else {
+      after.get(layer) is none
+    }
+  }
+}
+
+// It's in the last of its four seasons.
+spec fn is_spent(plant: Plant) -> Bool {
+  plant.kind is :chili | :turmeric | :gotukola | :ginger and plant.age >= 3
+}
+
+spec fn next_height(plant: Plant, level: Int) -> Int {
+  grows = plant.kind.units_off(level) <= 1 and plant.height < plant.kind.top
+  plant.height + if grows { 1 } else { 0 }
+}
+
 fn grown_plot(row: Row, plot: PlotIndex, sun: Light) -> Plot {
+  proved require is_layered(row[plot]) and is_vine_supported(row[plot])
+
+  claim has_plot_grown(row, plot, result, sun)
+
   with_vine_cut_back(Plot {
     tall: grown_plant(row, Spot { plot, layer: :tall }, sun),
     vine: grown_plant(row, Spot { plot, layer: :vine }, sun),

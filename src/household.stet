@@ -49,6 +49,7 @@ pub fn Wish.is_met(self, pantry: Baskets) -> Bool {
 }
 
 pub fn Wish.points(self, pantry: Baskets) -> Int {
+  claim result == earned(self, pantry)
   claim 0 <= result <= 25
   claim (result == 25) == every need in @needs { pantry.of(need.crop) >= need.amount }
 
@@ -56,7 +57,18 @@ pub fn Wish.points(self, pantry: Baskets) -> Int {
   @needs[0].points(pantry) + @needs[1].points(pantry) + bonus
 }
 
+// Each crop earns its share of 10 points, rounded down, and a whole wish 5 more.
+spec fn earned(wish: Wish, pantry: Baskets) -> Int {
+  (first, second) = (share(wish.needs[0], pantry), share(wish.needs[1], pantry))
+  first + second + if first == 10 and second == 10 { 5 } else { 0 }
+}
+
+spec fn share(need: Need, pantry: Baskets) -> Int {
+  min(10 * pantry.of(need.crop) / need.amount, 10)
+}
+
 pub fn score(wishes: Wishes, pantry: Baskets) -> Int {
+  claim result == wishes.sum(wish => earned(wish, pantry))
   claim 0 <= result <= full_marks
   claim (result == full_marks) == every wish in wishes {
     every need in wish.needs { pantry.of(need.crop) >= need.amount }
