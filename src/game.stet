@@ -33,13 +33,26 @@ pub type Game {
 }
   claim @seasons_done <= 12 and @moves_left <= 3
   claim every method { garden.keeps_rooted_trees(old @garden.row, @garden.row) }
+  claim every method { @nursery == old @nursery }
+
+// The season's three seedlings are all in the tray, with three moves to make.
+spec fn is_fresh_season(game: Game) -> Bool {
+  game.seasons_done < 12
+    and game.moves_left == 3
+    and every at, kind in game.nursery[game.seasons_done] { game.tray[at] == some(kind) }
+}
+
+// The first season is Yala, with a sun of 9, and the next is Maha, with 8.
+spec fn sun_of(game: Game) -> Light { 9 - game.seasons_done % 2 }
 
 fn full_tray(seedlings: [Species; tray_size]) -> [Species?; tray_size] {
   [seedlings[0], seedlings[1], seedlings[2]]
 }
 
 pub fn Game.new(nursery: Nursery) -> Game {
-  claim result.seasons_done == 0 and result.moves_left == 3
+  claim result.seasons_done == 0 and result.nursery == nursery and is_fresh_season(result)
+  claim every spot: Spot { result.garden.get(spot) is none }
+  claim every kind: Species { result.pantry.of(kind) == 0 }
 
   Game {
     nursery,
@@ -65,6 +78,12 @@ pub fn Game.monsoon(self) -> Monsoon { monsoon_after(@seasons_done) }
 
 // Returns what the garden would give if the season ended now.
 pub fn Game.preview(self) -> Baskets {
+  claim if @seasons_done < 12 {
+    result == harvest.from_row(@garden.row, sun_of(self))
+  } else {
+    every kind: Species { result.of(kind) == 0 }
+  }
+
   if @is_over() { Baskets.new() } else { harvest.from_row(@garden.row, @monsoon().sun) }
 }
 
@@ -92,6 +111,15 @@ pub fn Game.play(edit self, move: Move) {
 
   // While there's a move left, only the garden's own rules refuse one.
   claim succeeds == (old @seasons_done < 12 and old @moves_left > 0 and is_allowed(old self, move))
+
+  // It does what was asked, and no more.
+  claim if succeeds {
+    match move {
+      :plant(chosen, plot) =>
+        (old @tray)[chosen] is some(kind) and garden.has_planted(old @garden, @garden, kind, plot)
+      :transplant(from, to) => garden.has_transplanted(old @garden, @garden, from, to)
+    }
+  }
 
   // Every plant is still in the garden: where it was, or in the plot that it was carried to.
   claim every spot: Spot {
@@ -139,7 +167,14 @@ pub fn Game.end_season(edit self) -> Baskets {
   }
 
   claim @seasons_done == old @seasons_done + 1
-  claim if not @is_over() { @moves_left == 3 }
+  claim garden.has_grown(old @garden.row, @garden.row, sun_of(old self))
+
+  // Neither moves nor seedlings carry over.
+  claim if @is_over() {
+    @moves_left == 0 and every seedling in @tray { seedling is none }
+  } else {
+    is_fresh_season(self)
+  }
 
   gathered = @preview()
   @pantry.add(gathered)

@@ -74,13 +74,17 @@ pub spec fn has_room(plot: Plot, layer: Layer) -> Bool {
   plot.get(layer) is none and (layer != :vine or plot.tall is not none)
 }
 
+// A new seedling stands in the plot, and everything else is as it was.
+pub spec fn has_planted(before: Garden, after: Garden, kind: Species, plot: PlotIndex) -> Bool {
+  after.row[plot].get(kind.layer) == some(Plant { kind, height: 1, age: 0 }) and every spot: Spot {
+    spot == Spot { plot, layer: kind.layer } or after.get(spot) == before.get(spot)
+  }
+}
+
 pub fn Garden.plant(edit self, kind: Species, plot: PlotIndex) {
   claim succeeds == has_room((old @row)[plot], kind.layer)
   claim if fails { @row == old @row }
-  claim if succeeds { @row[plot].get(kind.layer) == some(Plant { kind }) }
-  claim every spot: Spot {
-    spot == Spot { plot, layer: kind.layer } or @get(spot) == (old self).get(spot)
-  }
+  claim if succeeds { has_planted(old self, self, kind, plot) }
 
   if @refusal_to_fill(Spot { plot, layer: kind.layer }) is some(reason) { fail reason }
   @row[plot].set(kind.layer, Plant { kind })
@@ -103,6 +107,23 @@ spec fn is_carried(lifted: Layer, layer: Layer) -> Bool {
   layer == lifted or (lifted == :tall and layer == :vine)
 }
 
+// What's carried arrives, and everything else stays as it was.
+pub spec fn has_transplanted(before: Garden, after: Garden, from: Spot, to: PlotIndex) -> Bool {
+  every layer: Layer {
+    if is_carried(from.layer, layer) {
+      carried = before.row[from.plot].get(layer)
+      is_same_plant(carried, after.row[to].get(layer))
+        and (carried is not some(plant) or stands_at(after.row[to], layer, plant.height))
+        and after.row[from.plot].get(layer) is none
+        and before.row[to].get(layer) is none
+    }
+  }
+    and every spot: Spot {
+      (is_carried(from.layer, spot.layer) and (spot.plot == from.plot or spot.plot == to))
+        or after.get(spot) == before.get(spot)
+    }
+}
+
 // Moves a plant to the same layer of another plot. A tall sapling takes its vine along, and a vine
 // that's moved to a shorter tree is cut back to fit.
 pub fn Garden.transplant(edit self, from: Spot, to: PlotIndex) {
@@ -111,31 +132,7 @@ pub fn Garden.transplant(edit self, from: Spot, to: PlotIndex) {
       and (from.layer is :vine | :ground or plant.age < 2)
       and has_room((old @row)[to], from.layer))
   claim if fails { @row == old @row }
-
-  // What's carried arrives, and everything else stays as it was.
-  claim if succeeds {
-    every layer: Layer {
-      if is_carried(from.layer, layer) {
-        is_same_plant((old @row)[from.plot].get(layer), @row[to].get(layer))
-          and @row[from.plot].get(layer) is none
-          and (old @row)[to].get(layer) is none
-      }
-    }
-  }
-
-  // It arrives as high as it was, unless it's a vine and its new tree is shorter.
-  claim if succeeds {
-    every layer: Layer {
-      if is_carried(from.layer, layer) and (old @row)[from.plot].get(layer) is some(plant) {
-        stands_at(@row[to], layer, plant.height)
-      }
-    }
-  }
-
-  claim every spot: Spot {
-    (is_carried(from.layer, spot.layer) and (spot.plot == from.plot or spot.plot == to))
-      or @get(spot) == (old self).get(spot)
-  }
+  claim if succeeds { has_transplanted(old self, self, from, to) }
 
   if @refusal_to_lift(from) is some(reason) { fail reason }
   if @refusal_to_fill(Spot { plot: to, layer: from.layer }) is some(reason) { fail reason }
