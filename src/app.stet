@@ -1,5 +1,6 @@
 // The state of the interface, and what the player can do to it. It knows nothing about the screen.
 import ./game { Game, Move, TrayIndex }
+import ./garden
 import ./harvest { Baskets }
 import ./household
 import ./plants { Plant, Spot, plot_count }
@@ -23,8 +24,29 @@ pub type App {
   pub popup: Popup? = none,
   before_moves: List<Game> = [],  // The game as it was before each of this season's moves.
 }
+  claim @game.nursery == @puzzle.nursery
 
-pub fn App.new(take dealt: Puzzle) -> App { App { game: Game.new(dealt.nursery), puzzle: dealt } }
+  // There's one game to go back to for each move that's been spent, and all are from this season.
+  claim @before_moves.size == if @game.is_over() { 0 } else { 3 - @game.moves_left }
+  claim every spent, earlier in @before_moves {
+    earlier.moves_left == 3 - spent and game.is_same_season(earlier, @game)
+  }
+
+  // Undo puts back a whole Game, which none of Game's own claims cover.
+  claim every method {
+    garden.keeps_rooted_trees(old @game.garden.row, @game.garden.row)
+  }
+  claim every method { @puzzle == old @puzzle }
+  claim every method except [end_season] { game.is_same_season(old @game, @game) }
+  claim every method except [end_season, use_hand, undo] {
+    @game == old @game and @before_moves == old @before_moves
+  }
+
+pub fn App.new(take dealt: Puzzle) -> App {
+  claim result.puzzle == dealt and result.game == Game.new(dealt.nursery)
+
+  App { game: Game.new(dealt.nursery), puzzle: dealt }
+}
 
 // The cursor stops at the edges of the garden, and stays in the layer of a plant that's held.
 pub fn App.move_cursor(edit self, right: Int, down: Int) {
@@ -57,6 +79,14 @@ fn App.pending_move(self) -> Move? {
 
 // Lifts the plant under the cursor, or puts down the one that's held.
 pub fn App.use_hand(edit self) {
+  // The game becomes the one that was being tried out on the screen.
+  claim @game == (old self).shown()
+  claim if @game == old @game {
+    @before_moves == old @before_moves
+  } else {
+    @before_moves == old @before_moves + [old @game] and @hand is :empty
+  }
+
   if @hand is :empty { return @lift() }
   move = @pending_move() else return @put_back()
   before = @game
@@ -72,6 +102,13 @@ fn App.lift(edit self) {
 }
 
 pub fn App.undo(edit self) {
+  // A move comes back only with the very game that it was made in.
+  claim if (old @before_moves).is_empty() {
+    @game == old @game
+  } else {
+    @before_moves + [@game] == old @before_moves and @game.moves_left == old @game.moves_left + 1
+  }
+
   @put_back()
   if @before_moves.pop() is some(before) { @game = before } else { @notice = :nothing_to_undo }
 }
@@ -87,6 +124,8 @@ pub fn App.end_season(edit self) {
   } else {
     @game == old @game
   }
+
+  claim @game == old @game or @game.seasons_done == old @game.seasons_done + 1
 
   if @game.is_over() { return @refuse(:game_over) }
   if @hand is not :empty {

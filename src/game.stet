@@ -1,7 +1,7 @@
 // Twelve seasons of seedlings, moves and harvests.
 import ./garden { Garden }
 import ./harvest { Baskets }
-import ./plants { Plant, PlotIndex, Spot }
+import ./plants { Plant, PlotIndex, Spot, plot_count }
 import ./species { Light, Species }
 
 pub const season_count = 12
@@ -101,13 +101,28 @@ spec fn is_allowed(game: Game, move: Move) -> Bool {
   }
 }
 
+// Two games have the same seedlings, season, pantry and rooted trees, which no move can change.
+pub spec fn is_same_season(a: Game, b: Game) -> Bool {
+  a.nursery == b.nursery
+    and a.seasons_done == b.seasons_done
+    and a.pantry == b.pantry
+    and every plot in 0..plot_count {
+      if_rooted(a.garden.row[plot].tall) == if_rooted(b.garden.row[plot].tall)
+        and if_rooted(a.garden.row[plot].middle) == if_rooted(b.garden.row[plot].middle)
+    }
+}
+
+spec fn if_rooted(tree: Plant?) -> Plant? {
+  if tree is some(plant) and plant.age >= 2 { tree } else { none }
+}
+
 pub fn Game.play(edit self, move: Move) {
   claim if fails { self == old self }
   claim if succeeds {
     @moves_left == old @moves_left - 1 and old @seasons_done < 12
   }
 
-  claim @seasons_done == old @seasons_done and @pantry == old @pantry
+  claim is_same_season(old self, self)
 
   // While there's a move left, only the garden's own rules refuse one.
   claim succeeds == (old @seasons_done < 12 and old @moves_left > 0 and is_allowed(old self, move))
