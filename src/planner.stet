@@ -1,7 +1,6 @@
 // A gardener who plays a whole game, one good move at a time. Its harvest shows what a nursery can
 // give, so the household's hopes are set from it.
 import ./game { Game, Move, Nursery, season_count, tray_size }
-import ./harvest { Baskets }
 import ./plants { Spot, plot_count }
 import ./species { Layer, Species }
 
@@ -59,8 +58,11 @@ pub fn plan(nursery: Nursery, crops: [Species]) -> Plan {
   moves
 }
 
-// Returns the pantry after a game of these moves, or none if one of them is refused.
-pub fn outcome(nursery: Nursery, moves: Plan) -> Baskets? {
+// Returns the game after these moves, or none if one of them is refused. Anyone can fill a pantry,
+// but only legal play leads to a Game, so this one shows that its harvest can really be had.
+pub fn outcome(nursery: Nursery, moves: Plan) -> Game? {
+  claim if result is some(ended) { ended.is_over() and ended.nursery == nursery }
+
   var state = Game.new(nursery)
   while not state.is_over() {
     for move in moves[state.seasons_done] {
@@ -70,5 +72,5 @@ pub fn outcome(nursery: Nursery, moves: Plan) -> Baskets? {
     _ = state.end_season()
   }
 
-  state.pantry
+  state
 }

@@ -3,7 +3,7 @@ test "the planner plants a tree before its vine, and leaves what isn't wanted" {
   moves = plan(nursery, [:pepper, :jak])
   expect moves[0] is [:plant(2, tree), :plant(0, vine)] and tree == vine
 
-  pantry = outcome(nursery, moves) else panic("the plan was refused")
+  pantry = outcome(nursery, moves)?.pantry else panic("the plan was refused")
   expect pantry.of(:pepper) > 20 and pantry.of(:jak) > 20 and pantry.of(:chili) == 0
 }
 

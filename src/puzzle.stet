@@ -23,9 +23,11 @@ pub type Puzzle {
   pub readonly wishes: Wishes,
   pub readonly solution: Plan,
 }
-  claim planner.outcome(@nursery, @solution) is some(pantry)
-    and household.score(@wishes, pantry) == full_marks
-    and every wish in @wishes { asks_nine_tenths(wish, pantry) }
+  claim planner.outcome(@nursery, @solution) is some(ended)
+    and ended.is_over()
+    and ended.nursery == @nursery
+    and household.score(@wishes, ended.pantry) == 100
+    and every wish in @wishes { asks_nine_tenths(wish, ended.pantry) }
   claim is_fair_menu(@wishes.map(wish => wish.dish))
   claim every season, tray in @nursery { is_fair_tray(tray, season) }
 
@@ -76,7 +78,7 @@ pub fn deal(number: Size) -> Puzzle {
     crops = crops_of(menu)
     nursery = pick_nursery(edit rng, crops)
     solution = planner.plan(nursery, crops)
-    pantry = planner.outcome(nursery, solution) else panic("the planner broke a rule")
+    pantry = planner.outcome(nursery, solution)?.pantry else panic("the planner broke a rule")
     if crops.any(crop => pantry.of(crop) < least_harvest) { continue }
 
     return Puzzle { number, nursery, wishes: wishes_for(menu, pantry), solution }

@@ -65,7 +65,7 @@ fn expect_fair(puzzle: Puzzle) {
     }
   }
 
-  pantry = planner.outcome(puzzle.nursery, puzzle.solution) else panic("it was refused")
+  pantry = planner.outcome(puzzle.nursery, puzzle.solution)?.pantry else panic("it was refused")
   for wish in puzzle.wishes {
     expect wish.needs.map(need => need.crop) == [wish.dish.first, wish.dish.second]
     for need in wish.needs { expect need.amount == pantry.of(need.crop) * 9 / 10 }
@@ -98,7 +98,7 @@ test "the solution wins, and careless planting doesn't come close" {
   var rng = random.new(1), total = 0
   for number in 1..=10 {
     puzzle = deal(number)
-    pantry = planner.outcome(puzzle.nursery, puzzle.solution) else panic("it was refused")
+    pantry = planner.outcome(puzzle.nursery, puzzle.solution)?.pantry else panic("it was refused")
     expect household.score(puzzle.wishes, pantry) == 100
     careless = careless_score(puzzle, edit rng)
     expect careless < 90
