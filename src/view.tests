@@ -1,14 +1,17 @@
 // A Session runs the view with no terminal.
 import random
-import ./plants { Spot }
+import ./light
+import ./plants { Spot, plot_count }
+import ./reading { Hope, Reading, number_after }
+import ./species { Layer, Species }
 
 const left = "\x1b[D"
 const down = "\x1b[B"
 
 type Player { state: App, session: ui.Session }
 
-fn Player.new(size: (Int, Int) = (width, height)) -> Player {
-  Player { state: App.new(puzzle.deal(1)), session: ui.Session.new(size) }
+fn Player.new(size: (Int, Int) = (width, height), garden: Size = 1) -> Player {
+  Player { state: App.new(puzzle.deal(garden)), session: ui.Session.new(size) }
 }
 
 // Returns the text on the screen after these keys.
@@ -115,6 +118,121 @@ test "a tree that has rooted can't be lifted, and undo doesn't reach back past a
   expect player.press("e\r").contains("That tree has rooted") and player.state.hand is :empty
 }
 
+// The wish list has the puzzle's hopes, the pantry's baskets and the grid's +N for each crop.
+// Returns the score that a player would work out from it.
+fn expect_true_wishes(seen: Reading, state: App, coming: Map<Text, Int>) -> Int {
+  var score = 0
+  for row, wish in state.puzzle.wishes {
+    var met = 0
+    for at, need in wish.needs {
+      hope = seen.hope(row, at)
+      expect hope == Hope {
+        crop: need.crop.name,
+        stored: state.game.pantry.of(need.crop),
+        coming: coming.get(need.crop.name) else 0,
+        amount: need.amount,
+      }
+
+      score += min(10 * hope.stored / hope.amount, 10)
+      if hope.stored >= hope.amount { met += 1 }
+    }
+
+    expect seen.wish_title(row) == wish.dish.title
+    expect seen.wish_mark(row) == if met == 2 { "✓" } else if row < 2 { "cook" } else { "share" }
+    if met == 2 { score += 5 }
+  }
+
+  score
+}
+
+fn weather_in(season: Int) -> Str {
+  if season % 2 == 1 { "Yala ☼9" } else { "Maha ☼8" }
+}
+
+fn expect_true_grid(seen: Reading, row: plants.Row) {
+  sun = number_after(seen.weather(), "☼")
+  for plot in 0..plot_count {
+    for layer in Layer.all {
+      cell = seen.cell(plot, Int(layer))
+      expect cell.light == light.at(row, Spot { plot, layer }, sun)
+      expect cell.name == match row[plot].get(layer) {
+        some(plant) if layer is :tall | :middle and plant.age < 2 => "{plant.kind}*"
+        some(plant) => "{plant.kind}"
+        none => ""
+      }
+    }
+  }
+}
+
+fn expect_true_seedlings(seen: Reading, state: App, season: Int) {
+  for at, kind in state.puzzle.nursery[season - 1] {
+    label = if state.game.tray[at] is none { "planted" } else { "{kind} ☼{kind.low}-{kind.high}" }
+    expect seen.tray().contains(" {at + 1} {label}")
+  }
+
+  if state.notice is not none or state.hand is not :empty or not state.is_under_way() { return }
+  expect seen.status() == match state.puzzle.nursery.get(season) {
+    some(next) =>
+      "Next season is {weather_in(season + 1)}, with {next[0]}, {next[1]} and {next[2]}."
+    none => "This is the last season."
+  }
+}
+
+fn expect_true_screen(seen: Reading, state: App) {
+  now = state.game
+  if now.is_over() {
+    score = expect_true_wishes(seen, state, Map())
+    expect seen.header().ends_with(" Score {score}")
+    expect seen.lines[8].contains("You scored {score} out of 100.")
+    return
+  }
+
+  season = now.seasons_done + 1
+  moves = ["○○○", "●○○", "●●○", "●●●"][now.moves_left]
+  coming = seen.grid_baskets()
+  score = expect_true_wishes(seen, state, coming)
+  expect seen.header().ends_with(
+    " Season {season} of 12  Moves {moves}  Harvest +{coming.values().sum()}  Score {score}"
+  )
+  expect seen.weather() == weather_in(season)
+  expect_true_grid(seen, state.shown().garden.row)
+  expect_true_seedlings(seen, state, season)
+}
+
+// Types the keys one at a time. Each screen has to be true, and what it promises has to come true.
+fn Player.press_and_check(edit self, keys: Str, screen: Str) -> Text {
+  var now: Text = screen
+  for key in keys.chars {
+    (before, promised) = (@state.game, reading.of(now))
+    now = @press("{key}")
+    (after, seen) = (@state.game, reading.of(now))
+    expect_true_screen(seen, @state)
+
+    if key == ' ' and promised.status().starts_with("This is how it would be.") {
+      expect @state.hand is :empty and seen.garden_and_wishes() == promised.garden_and_wishes()
+    }
+
+    gains = if after.seasons_done > before.seasons_done { promised.grid_baskets() } else { Map() }
+    for kind in Species.all {
+      expect after.pantry.of(kind) == before.pantry.of(kind) + (gains.get(kind.name) else 0)
+    }
+  }
+
+  now
+}
+
+test "the wish list shows what a held plant would do to each crop" {
+  var player = Player.new()
+  too_bright = reading.of(player.press("1\r2\reeeel"))
+  expect too_bright.hope(1, 0) == Hope { crop: "pepper", stored: 0, coming: 1, amount: 29 }
+  expect too_bright.status() == "Next season is Maha ☼8, with turmeric, cardamom and coconut."
+
+  // A sapling in the next plot takes the one unit of light that the pepper has too much of.
+  shaded = reading.of(player.press("1"))
+  expect shaded.hope(1, 0) == Hope { crop: "pepper", stored: 0, coming: 2, amount: 29 }
+  expect reading.of(player.press("\re")).hope(1, 0).stored == 2
+}
+
 fn keys_to_reach(plot: Int) -> Text { "hhhhhh" + "l".repeat(plot) }
 
 fn keys_for(move: game.Move) -> Text {
@@ -126,10 +244,9 @@ fn keys_for(move: game.Move) -> Text {
 }
 
 test "a garden's solution, typed in, wins it" {
-  var player = Player.new(), screen = ""
-  player.state = App.new(puzzle.deal(each(1, 2, 3)))
+  var player = Player.new(garden: each(1, 2, 3)), screen = player.press("")
   for moves in copy player.state.puzzle.solution {
-    screen = player.press(moves.map(keys_for).join("") + "e")
+    screen = player.press_and_check(moves.map(keys_for).join("") + "e", screen)
   }
 
   expect screen.contains("You scored 100 out of 100.") and screen.count("✓") == 4
@@ -173,19 +290,11 @@ test "? turns between the rules and the almanac, which both fit the screen" {
   expect player.press("1e\x1b") == garden
 }
 
-// Returns the number that follows a piece of text on the screen.
-fn number_after(screen: Str, lead: Str) -> Int {
-  rest = screen.cut_text(lead).1 else panic("the screen doesn't show {lead}")
-  rest[..rest.skip(0, ascii_set("0123456789"))].to_int() else panic("no number follows {lead}")
-}
-
 // Adds up the +N in the grid's cells.
 fn grid_total(screen: Str) -> Int {
   grid = screen.lines()[1 + picture.rows..1 + picture.rows + board.rows].join("\n")
   [1, 2, 3, 4, 5].sum(baskets => baskets * grid.count("+{baskets}"))
 }
-
-const first_garden = puzzle.deal(1)
 
 test "whatever is typed, previews come true, rooted trees stay and the lines fit" (seed: u32) {
   set_time_limit(120s)
@@ -193,14 +302,13 @@ test "whatever is typed, previews come true, rooted trees stay and the lines fit
     "1", "2", "3", "1 ", "2 ", "3 ", " ", " ", "h", "hh", "l", "ll", "j", "k", "u", "\x1b", "e",
   ]
   var rng = random.new(seed)
-  var player = Player { state: App.new(first_garden), session: ui.Session.new((width, height)) }
-  var screen = player.press("")
+  var player = Player.new(garden: seed), screen = player.press("")
   while not player.state.game.is_over() {
     before = player.state.game
     preview = number_after(screen, "Harvest +")
     expect grid_total(screen) == preview
 
-    screen = player.press(keys[rng.below(keys.size)])
+    screen = player.press_and_check(keys[rng.below(keys.size)], screen)
     after = player.state.game
     has_ended = after.seasons_done != before.seasons_done
     expect after.pantry.total() == before.pantry.total() + if has_ended { preview } else { 0 }
@@ -216,6 +324,8 @@ test "whatever is typed, previews come true, rooted trees stay and the lines fit
     expect screen.lines().all(line => line.contains("You gathered") or not line.contains("…"))
   }
 }
+
+const first_garden = puzzle.deal(1)
 
 test "a screen of any size can be drawn" (columns: u8, rows: u8) {
   var player = Player {

@@ -1,0 +1,75 @@
+// Reads the numbers off a screen of 80 by 24, as a player would. It knows nothing about the game.
+
+// One spot of the grid, such as "areca*" over "☼9 ✓  +2".
+pub data Cell { name: Text, light: Int, baskets: Int }
+
+// One crop of the wish list, such as "pepper   ■■■··· 16+2/29".
+pub data Hope { crop: Text, stored: Int, coming: Int, amount: Int }
+
+pub data Reading { lines: List<Text> }
+
+pub fn of(screen: Str) -> Reading { Reading { lines: screen.lines().map(line => "{line}") } }
+
+// Returns the number that follows a piece of text on the screen.
+pub fn number_after(screen: Str, lead: Str) -> Int {
+  rest = screen.cut_text(lead).1 else panic("the screen doesn't show {lead}")
+  rest[..rest.skip(0, ascii_set("0123456789"))].to_int() else panic("no number follows {lead}")
+}
+
+// A gain of nothing isn't shown.
+fn gain_in(text: Str) -> Int {
+  if text.has('+') { number_after(text, "+") } else { 0 }
+}
+
+// Returns the text in some columns of a line, without the spaces around it.
+fn Reading.part(self, line: Int, from: Int, width: Int) -> Text {
+  var text = ""
+  for char in @lines[line].pad_end(80).char_list()[from..from + width] { text.push_char(char) }
+  text.trim()
+}
+
+pub fn Reading.header(self) -> Str { @lines[0] }
+
+pub fn Reading.weather(self) -> Text { @part(1, 0, 9) }
+
+// The layers are counted from the top.
+pub fn Reading.cell(self, plot: Int, layer: Int) -> Cell {
+  (line, from) = (8 + 2 * layer, 9 + 10 * plot)
+  facts = @part(line + 1, from, 9)
+  Cell { name: @part(line, from, 9), light: number_after(facts, "☼"), baskets: gain_in(facts) }
+}
+
+// Returns the +N of each crop's cells, added up.
+pub fn Reading.grid_baskets(self) -> Map<Text, Int> {
+  var baskets = Map<Text, Int>()
+  for plot in 0..7 {
+    for layer in 0..4 {
+      cell = @cell(plot, layer)
+      baskets.get_or_insert(cell.name.trim_suffix("*"), 0) += cell.baskets
+    }
+  }
+
+  baskets
+}
+
+pub fn Reading.tray(self) -> Str { @lines[17] }
+
+pub fn Reading.status(self) -> Str { @lines[18].trim() }
+
+pub fn Reading.wish_mark(self, wish: Int) -> Text { @part(19 + wish, 0, 7) }
+
+pub fn Reading.wish_title(self, wish: Int) -> Text { @part(19 + wish, 7, 21) }
+
+pub fn Reading.hope(self, wish: Int, need: Int) -> Hope {
+  (line, from) = (19 + wish, 28 + 26 * need)
+  numbers = " " + @part(line, from + 15, 11)
+  Hope {
+    crop: @part(line, from, 9),
+    stored: number_after(numbers, " "),
+    coming: gain_in(numbers),
+    amount: number_after(numbers, "/"),
+  }
+}
+
+// Returns the picture, the grid and the wish list.
+pub fn Reading.garden_and_wishes(self) -> List<Text> { @lines[1..16] + @lines[19..23] }
