@@ -1,7 +1,7 @@
 // Reads the numbers off a screen of 80 by 24, as a player would. It knows nothing about the game.
 
 // One spot of the grid, such as "areca*" over "☼9 ✓  +2".
-pub data Cell { name: Text, light: Int, baskets: Int }
+pub data Cell { name: Text, light: Int, baskets: Int, has_cursor: Bool }
 
 // One crop of the wish list, such as "pepper   ■■■··· 16+2/29".
 pub data Hope { crop: Text, stored: Int, coming: Int, amount: Int }
@@ -36,7 +36,13 @@ pub fn Reading.weather(self) -> Text { @part(1, 0, 9) }
 pub fn Reading.cell(self, plot: Int, layer: Int) -> Cell {
   (line, from) = (8 + 2 * layer, 9 + 10 * plot)
   facts = @part(line + 1, from, 9)
-  Cell { name: @part(line, from, 9), light: number_after(facts, "☼"), baskets: gain_in(facts) }
+  has_cursor = @part(line, from - 1, 1) == "█" and @part(line, from + 9, 1) == "█"
+  Cell {
+    name: @part(line, from, 9),
+    light: number_after(facts, "☼"),
+    baskets: gain_in(facts),
+    has_cursor,
+  }
 }
 
 // Returns the +N of each crop's cells, added up.

@@ -6,6 +6,8 @@ import ./reading { Hope, Reading, number_after }
 import ./species { Layer, Species }
 
 const left = "\x1b[D"
+const right = "\x1b[C"
+const up = "\x1b[A"
 const down = "\x1b[B"
 
 type Player { state: App, session: ui.Session }
@@ -32,6 +34,8 @@ test "arrows and hjkl move the cursor, which stops at the edges" {
   var player = Player.new()
   _ = player.press("{left}{down}j")
   expect player.state.cursor == Spot { plot: 2, layer: :middle }
+  _ = player.press("{right}{up}")
+  expect player.state.cursor == Spot { plot: 3, layer: :vine }
   _ = player.press("hhhhjjj")
   expect player.state.cursor == Spot { plot: 0, layer: :ground }
   _ = player.press("llllllllkkkk")
@@ -149,11 +153,12 @@ fn weather_in(season: Int) -> Str {
   if season % 2 == 1 { "Yala ☼9" } else { "Maha ☼8" }
 }
 
-fn expect_true_grid(seen: Reading, row: plants.Row) {
+fn expect_true_grid(seen: Reading, row: plants.Row, cursor: Spot) {
   sun = number_after(seen.weather(), "☼")
   for plot in 0..plot_count {
     for layer in Layer.all {
       cell = seen.cell(plot, Int(layer))
+      expect cell.has_cursor == (cursor == Spot { plot, layer })
       expect cell.light == light.at(row, Spot { plot, layer }, sun)
       expect cell.name == match row[plot].get(layer) {
         some(plant) if layer is :tall | :middle and plant.age < 2 => "{plant.kind}*"
@@ -195,7 +200,7 @@ fn expect_true_screen(seen: Reading, state: App) {
     " Season {season} of 12  Moves {moves}  Harvest +{coming.values().sum()}  Score {score}"
   )
   expect seen.weather() == weather_in(season)
-  expect_true_grid(seen, state.shown().garden.row)
+  expect_true_grid(seen, state.shown().garden.row, state.cursor)
   expect_true_seedlings(seen, state, season)
 }
 
@@ -274,6 +279,93 @@ test "q asks before it throws a game away" {
   expect player.press("\x1b") == planted
   _ = player.press("qq")
   expect player.session.has_quit()
+}
+
+test "the leaving dialog can replay the garden, or deal another" {
+  var player = Player.new()
+  first = player.press("")
+  expect player.press("1\req").contains("q quit  r replay it  n new garden  Esc keep playing")
+  expect player.press("r") == first
+  expect player.press("u").contains("No move has been made")
+
+  Random.below.answer_next(41)
+  _ = player.press("1\reqn")
+  expect player.state == App.new(puzzle.deal(42))
+}
+
+test "r and n do nothing in the middle of a game" {
+  var player = Player.new()
+  screen = player.press("1\re")
+  expect player.press("rn") == screen
+}
+
+test "a window that has become too small takes no moves, and q still asks first" {
+  var player = Player.new()
+  screen = player.press("1\r")
+  player.session.resize((60, 20))
+  expect player.press("2\rueq").contains("Leave this garden?") and not player.session.has_quit()
+  player.session.resize((width, height))
+  expect player.press("\x1b") == screen
+}
+
+test "a whole screen, in the middle of a game, with a seedling held" {
+  var player = Player.new()
+  expect player.press("1\r2\r3l\reee1hhh\r2llllll\reee3\rel1h").lines() == [
+    " Pepper Needs a Tree             Season 7 of 12  Moves ●●●  Harvest +6  Score 3",
+    " Yala ☼9",
+    "                                         ▀▄§▄▀",
+    "                                          ●§●",
+    "                         ▟●▙               §",
+    "                          ┃                §",
+    "                          ┃                §     Ψ         W                ♣",
+    " #1      ▀▀▀▀▀▀▀▀▀▀▀▀▀▀▀▀▀▀▀▀▀▀▀▀▀▀▀▀▀▀▀▀▀▀▀▀▀▀▀▀▀▀▀▀▀▀▀▀▀▀▀▀▀▀▀▀▀▀▀▀▀▀▀▀▀▀▀▀▀▀",
+    " tall                                  areca",
+    "         ☼9        ☼9        ☼8        ☼9 ✓  +2  ☼8        ☼9        ☼9",
+    " vine                                  pepper",
+    "         ☼9        ☼9        ☼8        ☼7 ▲  +2  ☼8        ☼9        ☼9",
+    " middle            cinnamon                                          coffee",
+    "         ☼9        ☼9 ✓  +2  ☼8        ☼7        ☼8        ☼9        ☼9 ▲▲",
+    " ground                                          cardamom █ginger   █",
+    "         ☼8        ☼8        ☼7        ☼7        ☼8 ▲▲    █☼8 ▲▲    █☼8",
+    " ginger likes ☼3-4, height 1/2, bears at 2, 4 seasons left",
+    " Seedlings   1 ginger ☼3-4    2 gotukola ☼4-5    3 banana ☼6-8",
+    " This is how it would be. Enter puts it here, and Esc puts it back.",
+    " cook  Ginger coffee        coffee   ······ 0/26      ginger   ······ 0/18",
+    " cook  Black pepper curry   pepper   □····· 4+2/29    turmeric ······ 0/12",
+    " share Betel for the elders areca    ······ 6+2/52    betel    ······ 0/50",
+    " share Love cake next door  cinnamon □····· 2+2/14    cardamom ······ 0/14",
+    " 1-3 seedling  ←↑↓→ point  Enter lift/put  u undo  e end season  ? help  q quit",
+  ]
+}
+
+test "the whole of the last screen" {
+  var player = Player.new()
+  expect player.press("1\r2\r" + "e".repeat(12)).lines() == [
+    " Pepper Needs a Tree                                                   Score 10",
+    "",
+    "                                         ▀▄§▄▀",
+    "                                          ●§●",
+    "                                           §",
+    "                                           §",
+    "                                           §",
+    " #1      ▀▀▀▀▀▀▀▀▀▀▀▀▀▀▀▀▀▀▀▀▀▀▀▀▀▀▀▀▀▀▀▀▀▀▀▀▀▀▀▀▀▀▀▀▀▀▀▀▀▀▀▀▀▀▀▀▀▀▀▀▀▀▀▀▀▀▀▀▀▀",
+    " Twelve seasons have passed. You scored 10 out of 100.",
+    " The neighbors kindly send over a curry.",
+    "",
+    " The last season gave 6 baskets: 4 pepper, 2 areca.",
+    "",
+    " In all, the garden gave 40 baskets: 22 pepper, 18 areca.",
+    "",
+    "",
+    "",
+    "",
+    "",
+    " cook  Ginger coffee        coffee   ······ 0/26      ginger   ······ 0/18",
+    " cook  Black pepper curry   pepper   ■■■■·· 22/29     turmeric ······ 0/12",
+    " share Betel for the elders areca    ■■···· 18/52     betel    ······ 0/50",
+    " share Love cake next door  cinnamon ······ 0/14      cardamom ······ 0/14",
+    " r replay this garden  n new garden  q quit",
+  ]
 }
 
 test "? turns between the rules and the almanac, which both fit the screen" {
