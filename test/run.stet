@@ -1,7 +1,7 @@
 // Types into the built program, PROGRAM, on a terminal of its own, and checks what it draws.
 //
-// It plays one short game to its end. Whole screens are tested with a ui.Session, in
-// src/view.tests.
+// It plays a random garden and a numbered one to their ends. Whole screens are tested with a
+// ui.Session, in src/view.tests.
 import exec
 import net
 import settings
@@ -16,8 +16,8 @@ fn wait_for(terminal: net.Conn, edit screen: tui.Pane, text: Str) {
   }
 }
 
-fn main() {
-  program = settings.program("PROGRAM") else panic("PROGRAM isn't set")
+// Plays a short game, whose first screen has to show each of `opening`.
+fn play(program: exec.Command, opening: [Str]) {
   options = exec.Start {
     input: :terminal,
     output: :terminal,
@@ -30,6 +30,7 @@ fn main() {
   terminal = Exec.stream(child, :input) else panic("it has no terminal")
   var screen = tui.Pane.new(80, 24, 0)
   wait_for(terminal, edit screen, "Season 1 of 12")
+  for text in opening { wait_for(terminal, edit screen, text) }
 
   // Every garden begins with a tall tree and a pepper vine.
   terminal.add("1\r2\r".bytes)
@@ -41,4 +42,18 @@ fn main() {
   // Read to the end, since it can't end while the terminal's buffer is full.
   while tasks.limit_waits(10s, () => terminal.next()) is not none {}
   if not exec.wait_for_end(child) is :exited(0) { panic("it didn't end cleanly") }
+}
+
+fn main() {
+  program = settings.path("PROGRAM") else panic("PROGRAM isn't set")
+  play("{program}", [])
+
+  // The built program deals the same garden 4 as src/puzzle.tests has.
+  play("{program} --garden 4", [
+    "1 coconut ☼8-9    2 pepper ☼4-6    3 cardamom ☼1-3",
+    "pepper   ······ 0/72      chili    ······ 0/10",
+    "coconut  ······ 0/36      gotukola ······ 0/36",
+    "cacao    ······ 0/8       cardamom ······ 0/19",
+    "coffee   ······ 0/10      vanilla  ······ 0/9",
+  ])
 }
