@@ -1,7 +1,15 @@
-fn garden_with(plantings: [(PlotIndex, Plant)]) -> Garden {
+fn row_with(plantings: [(PlotIndex, Plant)]) -> Row {
   var row = [Plot {}; plot_count]
   for (plot, plant) in plantings { row[plot].set(plant.kind.layer, plant) }
-  Garden { row }
+  row
+}
+
+// A test may only start from a garden that keeps Garden's own claim.
+fn garden_with(plantings: [(PlotIndex, Plant)]) -> Garden {
+  require plantings.all(((_, plant)) => plant.height <= plant.kind.top)
+  require row_with(plantings).all(plot => (plot.vine?.height else 0) <= (plot.tall?.height else 0))
+
+  Garden { row: row_with(plantings) }
 }
 
 test "pepper needs a tree, and a tall one" {
