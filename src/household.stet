@@ -83,14 +83,5 @@ pub proof fn more_is_never_worse(wishes: Wishes, less: Baskets, more: Baskets) {
 
   claim score(wishes, less) <= score(wishes, more)
 
-  prove every wish in wishes { wish.points(less) <= wish.points(more) } by {
-    need_gains(wish.needs[0], less, more)
-    need_gains(wish.needs[1], less, more)
-  }
-}
-
-proof fn need_gains(need: Need, less: Baskets, more: Baskets) {
-  require less.of(need.crop) <= more.of(need.crop)
-
-  claim need.points(less) <= need.points(more)
+  prove every wish in wishes { wish.points(less) <= wish.points(more) }
 }
