@@ -14,7 +14,9 @@
 4. The harvest that I'm shown is the harvest that I get.
 5. A move costs me one move, and never loses a plant. One that's refused costs nothing.
 6. The game ends after twelve seasons, and I get full marks just when every hope is met.
-7. Every garden that I'm dealt can be won.
+7. Every garden that I'm dealt can be won, and its number always gives me the same garden.
+8. Undo takes back one of this season's moves. It never unroots a tree, takes back a harvest or gives
+   me an extra move.
 
 ## Other rules
 - Seasons alternate between Yala, with a sun of 9, and Maha, with 8. Light never falls below 0.
@@ -31,6 +33,8 @@
   shorter tree is cut back to its height.
 - The season can't end while a plant is held, since the screen then previews a move that isn't made.
 - The household has two wishes to cook and two to share, for eight different crops, always with pepper.
-  Each amount is nine tenths of what the built-in planner harvests from the same seedlings.
+  Each amount is nine tenths, rounded down, of what the built-in planner harvests from the same
+  seedlings.
 - A crop earns its share of 10 points, rounded down, and a whole wish 5 more. A surplus earns nothing.
 - A game isn't saved, so q asks first once play has begun. Ctrl-C leaves at once, with exit code 130.
+- A window that's too small for the garden takes no moves, and the game waits until it's enlarged.
