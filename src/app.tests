@@ -1,7 +1,5 @@
 import random
 
-const gardens = [puzzle.deal(1), puzzle.deal(2), puzzle.deal(3)]
-
 // Points at a random spot, and then takes a seedling or lifts what's there.
 fn App.pick_up_anything(edit self, edit rng: random.Rng) {
   @put_back()
@@ -10,7 +8,7 @@ fn App.pick_up_anything(edit self, edit rng: random.Rng) {
 }
 
 test "undo retraces this season's moves exactly, and goes no further back" (seed: u32) {
-  var rng = random.new(seed), state = App.new(gardens[rng.below(gardens.size)])
+  var rng = random.new(seed), state = App.new(puzzle.deal(seed))
   while not state.game.is_over() {
     // The game at the start of the season, and after each move that still stands.
     var history: List<Game> = [state.game]
