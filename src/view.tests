@@ -86,6 +86,7 @@ test "a transplant takes a move, and putting a plant back where it was takes non
   expect player.press("\rll\r").contains("Moves ○○○")
   expect player.state.game.garden.row[5].vine?.kind == :pepper
   expect player.press(each("3", "\r")).contains("No moves are left.")
+  expect player.state.hand is :empty  // Or else the season couldn't end.
 }
 
 test "undo takes back this season's moves, one at a time" {
