@@ -1,3 +1,4 @@
+import ./contrast
 import ./plants { Plot }
 
 test "each cell shows its plant, its light, how that suits it and what it will bear" {
@@ -25,4 +26,17 @@ test "each cell shows its plant, its light, how that suits it and what it will b
     " ground  chili     ginger",
     "         ☼3 ▼▼     ☼5 ▲  +1  ☼7",
   ]
+}
+
+test "cardamom can be read with 16 colors, in the deep shade that it likes" {
+  var row = [Plot {}; plot_count], frame = Frame.new((19, rows))
+  row[0] = Plot {
+    tall: Plant { kind: :jak, height: 5, age: 5 },
+    middle: Plant { kind: :cacao, height: 3, age: 5 },
+    ground: Plant { kind: :cardamom, height: 3, age: 5 },
+  }
+
+  draw(edit frame, row, 8)
+  expect frame.text().lines()[6..] == [" ground  cardamom", "         ☼2 ✓  +2"]
+  expect contrast.hidden_text(frame) == []
 }
