@@ -1,7 +1,8 @@
 // A Session runs the view with no terminal.
 import random
+import ./contrast
 import ./light
-import ./plants { Spot, plot_count }
+import ./plants { Plant, Plot, Spot, plot_count }
 import ./reading { Hope, Reading, number_after }
 import ./species { Layer, Species }
 
@@ -16,11 +17,13 @@ fn Player.new(size: (Int, Int) = (width, height), garden: Size = 1) -> Player {
   Player { state: App.new(puzzle.deal(garden)), session: ui.Session.new(size) }
 }
 
-// Returns the text on the screen after these keys.
+// Returns the text on the screen after these keys, none of which may be hidden by its colors.
 fn Player.press(edit self, keys: Str) -> Text {
   @session.send_keys(keys, uses_alt: false)
   edit state = @state
-  @session.render((edit provider) => with ui.View = edit provider { show(edit state) }).text()
+  frame = @session.render((edit provider) => with ui.View = edit provider { show(edit state) })
+  expect contrast.hidden_text(frame) == []
+  frame.text()
 }
 
 test "the first screen is a bare garden in full sun" {
@@ -381,6 +384,17 @@ test "? turns between the rules and the almanac, which both fit the screen" {
   expect almanac.contains("jak       tall    ☼7-9   4         5     2·4·2")
   expect almanac.contains("back to the garden") and not almanac.contains("…")
   expect player.press("1e\x1b") == garden
+}
+
+test "every plant can be seen with 16 colors, at any height and in any light" {
+  (kind, sun) = (each(Species.all), each(0..=9))
+  var row = [Plot {}; plot_count], frame = tui.Frame.new((width, height))
+  for grown in 1..=kind.top { row[grown].set(kind.layer, Plant { kind, height: grown }) }
+
+  picture.draw(edit frame, row, sun)
+  expect contrast.hidden_text(frame) == []
+  board.draw(edit frame, row, sun)
+  expect contrast.hidden_text(frame) == []
 }
 
 // Adds up the +N in the grid's cells.
