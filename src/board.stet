@@ -11,12 +11,13 @@ const margin = 9
 
 pub fn left_edge(plot: PlotIndex) -> Int { margin + plot * plot_width }
 
-// Runs from blue-gray in the deepest shade to pale gold in full sun. Black can be read on all of
-// it.
+// Runs from slate blue in the deepest shade to pale gold in full sun. Black can be read on all of
+// it, even with 16 colors, where a grayer shade would become bright black.
 pub fn glow(level: Light) -> Color {
-  :rgb(u8(93 + 18 * level), u8(116 + 14 * level), u8(124 + 6 * level))
+  :rgb(u8(93 + 18 * level), u8(125 + 13 * level), u8(151 + 3 * level))
 }
 
+// It's never bold, since many terminals paint bold black as gray.
 const ink = Color.rgb(0, 0, 0)
 
 // An arrow says that the light is too high or too low, and two say that the plant has stalled.
@@ -47,7 +48,7 @@ pub fn draw(edit frame: Frame, row: Row, sun: Light) {
       spot = Spot { plot, layer }
       (name, facts) = cell_lines(row, spot, sun)
       style = Style { color: ink, background: glow(light.at(row, spot, sun)) }
-      frame.put(left_edge(plot), top, name.pad_end(plot_width - 1), Style { ..style, bold: true })
+      frame.put(left_edge(plot), top, name.pad_end(plot_width - 1), style)
       frame.put(left_edge(plot), top + 1, facts.pad_end(plot_width - 1), Style {
         ..style,
         underline: true,
