@@ -77,8 +77,28 @@ fn App.pending_move(self) -> Move? {
   }
 }
 
+// The held plant has gone into the cursor's plot if the rules allow that, and otherwise the game is
+// as it was.
+spec fn has_put_down(state: App, after: Game) -> Bool {
+  (before, plot) = (state.game, state.cursor.plot)
+  if before.is_over() or before.moves_left == 0 { return after == before }
+  match state.hand {
+    :seedling(chosen)
+      if before.tray[chosen] is some(kind)
+        and garden.has_room(before.garden.row[plot], kind.layer) =>
+          garden.has_planted(before.garden, after.garden, kind, plot)
+    :lifted(from)
+      if before.garden.refusal_to_lift(from) is none
+        and garden.has_room(before.garden.row[plot], from.layer) =>
+          garden.has_transplanted(before.garden, after.garden, from, plot)
+    else => after == before
+  }
+}
+
 // Lifts the plant under the cursor, or puts down the one that's held.
 pub fn App.use_hand(edit self) {
+  claim has_put_down(old self, @game)
+
   // The game becomes the one that was being tried out on the screen.
   claim @game == (old self).shown()
   claim if @game == old @game {
