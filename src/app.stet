@@ -136,16 +136,17 @@ pub fn App.undo(edit self) {
 // The season can't end with a plant in hand, since the screen then previews a move that hasn't been
 // made.
 pub fn App.end_season(edit self) {
-  // The pantry gains just what the screen's game previews, or else nothing happens.
+  // One season passes, and the pantry gains just what the screen's game previews. Or else nothing
+  // happens.
   claim if old @hand is :empty and not (old @game).is_over() {
-    @notice == some(Notice.gathered((old self).shown().preview())) and every kind: Species {
-      @game.pantry.of(kind) == (old @game).pantry.of(kind) + (old self).shown().preview().of(kind)
-    }
+    @game.seasons_done == old @game.seasons_done + 1
+      and @notice == some(Notice.gathered((old self).shown().preview()))
+      and every kind: Species {
+        @game.pantry.of(kind) == (old @game).pantry.of(kind) + (old self).shown().preview().of(kind)
+      }
   } else {
-    @game == old @game
+    @game == old @game and @before_moves == old @before_moves
   }
-
-  claim @game == old @game or @game.seasons_done == old @game.seasons_done + 1
 
   if @game.is_over() { return @refuse(:game_over) }
   if @hand is not :empty {
