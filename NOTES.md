@@ -5,6 +5,15 @@
   a plant in the wrong light stalls, and the only supports are tall trees.
 - It doesn't say what counts as a tree, or when one is rooted. Here everything in the tall and middle
   layers is a tree with a crown, and it's rooted once it has spent two seasons in the garden.
+- Should every garden take thought to win? The hopes come from a simple planner, so a few are low enough
+  to meet by luck. With 200 blind games in each of gardens 0 to 9999, 33 gardens were won, and number
+  6948 five times. Throwing such deals out would change the gardens that those numbers give.
+- Should the last season bring seedlings that can't bear? Only gotukola bears in its first season, so
+  at least two of the last three are useless, and in about a quarter of gardens all are. The tray could
+  mark them, or be smaller, which would change the numbered gardens.
+- Is one line enough for a season's harvest? In about half the seasons of a winning game, it ends in …
+  before the smallest crops. The total and the wish list are still whole. A second line would need a
+  row of the picture, or a taller window.
 
 ## Rules that must always hold
 1. My vine always has a tree to climb, and never climbs higher than that tree.
