@@ -252,6 +252,60 @@ fn keys_for(move: game.Move) -> Text {
   }
 }
 
+// Plants this seedling from the tray. Plots count from 1 here, as a player would count them.
+fn Player.plant(edit self, kind: Species, plot: Int) {
+  chosen = @state.game.tray.find(kind) else panic("the tray has no {kind}")
+  _ = @press(keys_for(:plant(chosen, plot - 1)))
+  expect @state.game.tray[chosen] is none
+}
+
+// Garden 4 with many crops, at the start of this season.
+fn Player.with_many_crops(season: Int) -> Player {
+  plantings: List<List<(Species, Int)>> = [
+    [(:coconut, 1), (:pepper, 1)],
+    [(:coconut, 2), (:pepper, 2), (:gotukola, 1)],
+    [(:cacao, 2), (:chili, 5)],
+    [(:cardamom, 2), (:areca, 3)],
+    [(:coffee, 3), (:gotukola, 3)],
+  ]
+  var player = Player.new(garden: 4)
+  for seedlings in plantings {
+    for (kind, plot) in seedlings { player.plant(kind, plot) }
+    _ = player.press("e")
+  }
+
+  _ = player.press("e".repeat(season - 1 - plantings.size))
+  player
+}
+
+test "a harvest that just fits is listed whole, along with the next season" {
+  var player = Player.with_many_crops(season: 6)
+  screen = player.press("e")
+  expect screen.contains(
+    "You gathered 17 baskets: 8 pepper, 3 coconut, 2 chili, 2 gotukola, 2 cardamom."
+  )
+  expect screen.contains("Next season is Maha ☼8, with vanilla, gotukola and cardamom.")
+}
+
+test "a longer harvest counts the baskets that it has no room to name" {
+  var player = Player.with_many_crops(season: 7)
+  screen = player.press("e")
+  expect screen.contains(
+    "You gathered 23 baskets: 10 pepper, 4 coconut, 2 areca, 2 coffee and 5 more."
+  )
+  expect screen.contains("Next season is Yala ☼9, with vanilla, turmeric and chili.")
+  expect player.press(up).lines()[16] == " coffee likes ☼4-6, height 3/3, shade 1·1·1, rooted"
+}
+
+test "the eleventh harvest comes with word that this is the last season" {
+  var player = Player.with_many_crops(season: 11)
+  screen = player.press("e")
+  expect screen.contains(
+    "You gathered 21 baskets: 10 pepper, 4 coconut, 2 areca, 2 coffee and 3 more."
+  )
+  expect screen.contains("This is the last season.")
+}
+
 test "a garden's solution, typed in, wins it" {
   var player = Player.new(garden: each(1, 2, 3)), screen = player.press("")
   for moves in copy player.state.puzzle.solution {
