@@ -58,6 +58,9 @@ pub fn Reading.grid_baskets(self) -> Map<Text, Int> {
   baskets
 }
 
+// This is about the spot under the cursor, or else the harvest that was just gathered.
+pub fn Reading.caption(self) -> Str { @lines[16].trim() }
+
 pub fn Reading.tray(self) -> Str { @lines[17] }
 
 pub fn Reading.status(self) -> Str { @lines[18].trim() }

@@ -1,6 +1,7 @@
 // A Session runs the view with no terminal.
 import random
 import ./contrast
+import ./gathered
 import ./light
 import ./plants { Plant, Plot, Spot, plot_count }
 import ./reading { Hope, Reading, number_after }
@@ -179,7 +180,8 @@ fn expect_true_seedlings(seen: Reading, state: App, season: Int) {
     expect seen.tray().contains(" {at + 1} {label}")
   }
 
-  if state.notice is not none or state.hand is not :empty or not state.is_under_way() { return }
+  is_refused = state.notice is some(notice) and notice is not :gathered(_)
+  if is_refused or state.hand is not :empty or not state.is_under_way() { return }
   expect seen.status() == match state.puzzle.nursery.get(season) {
     some(next) =>
       "Next season is {weather_in(season + 1)}, with {next[0]}, {next[1]} and {next[2]}."
@@ -188,6 +190,7 @@ fn expect_true_seedlings(seen: Reading, state: App, season: Int) {
 }
 
 fn expect_true_screen(seen: Reading, state: App) {
+  expect seen.lines.all(line => not line.contains("…"))
   now = state.game
   if now.is_over() {
     score = expect_true_wishes(seen, state, Map())
@@ -221,7 +224,14 @@ fn Player.press_and_check(edit self, keys: Str, screen: Str) -> Text {
       expect @state.hand is :empty and seen.garden_and_wishes() == promised.garden_and_wishes()
     }
 
-    gains = if after.seasons_done > before.seasons_done { promised.grid_baskets() } else { Map() }
+    has_ended = after.seasons_done > before.seasons_done
+    if has_ended and not after.is_over() {
+      gathered.expect_true_line(seen.caption(), before.preview())
+    } else {
+      expect not now.contains("You gathered")
+    }
+
+    gains = if has_ended { promised.grid_baskets() } else { Map() }
     for kind in Species.all {
       expect after.pantry.of(kind) == before.pantry.of(kind) + (gains.get(kind.name) else 0)
     }
@@ -304,6 +314,26 @@ test "the eleventh harvest comes with word that this is the last season" {
     "You gathered 21 baskets: 10 pepper, 4 coconut, 2 areca, 2 coffee and 3 more."
   )
   expect screen.contains("This is the last season.")
+}
+
+test "the spot's line is back after any key, even one that opens a dialog or does nothing" {
+  var player = Player.new()
+  expect reading.of(player.press("1\re")).caption() == "You gathered nothing."
+  screen = player.press(each("{left}{right}", "\x1b", "u", "?\x1b", "q\x1b", "x"))
+  expect reading.of(screen).caption().starts_with("areca likes ☼6-9, height 2/5")
+  expect not screen.contains("You gathered")
+}
+
+test "the results name every crop" {
+  var player = Player.with_many_crops(season: 12)
+  last = player.state.game.preview()
+  prose = player.press("ex").words().list().join(" ")
+  (season, whole_game) = prose.cut_text("In all, the garden gave")
+  for kind in Species.all {
+    total = player.state.game.pantry.of(kind)
+    expect season.contains(" {last.of(kind)} {kind}") == (last.of(kind) > 0)
+    expect whole_game?.contains(" {total} {kind}") == (total > 0)
+  }
 }
 
 test "a garden's solution, typed in, wins it" {
@@ -480,9 +510,6 @@ test "whatever is typed, previews come true, rooted trees stay and the lines fit
         }
       }
     }
-
-    // Only a long list of what was gathered may be cut short.
-    expect screen.lines().all(line => line.contains("You gathered") or not line.contains("…"))
   }
 }
 

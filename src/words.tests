@@ -1,3 +1,6 @@
+import ./gathered
+import ./plants { Plot, plot_count }
+
 test "a plant's line says when it bears, roots and is cleared" {
   expect about_spot(Plant { kind: :ginger, age: 1 }, :ground)
     == "ginger likes ☼3-4, height 1/2, bears at 2, 3 seasons left"
@@ -12,4 +15,32 @@ test "a plant's line says when it bears, roots and is cleared" {
 test "only full marks are told that every hope is met" {
   score = each(0..=100)
   expect verdict(score).starts_with("Every pot is full") == (score == 100)
+}
+
+// Each basket comes from a ripe plant that stands alone, in one unit less light than it likes.
+fn baskets_of(crops: [(Species, Int)]) -> Baskets {
+  var baskets = Baskets.new()
+  for (kind, count) in crops {
+    var row = [Plot {}; plot_count]
+    row[0].set(kind.layer, Plant { kind, height: kind.ripe })
+    one = harvest.from_row(row, kind.low - 1)
+    expect one.of(kind) == 1
+    for _ in 0..count { baskets.add(one) }
+  }
+
+  baskets
+}
+
+// Seven vines give at most 35 baskets of one crop.
+type CropSize = Int where 1 <= it <= 35
+
+test "any harvest is told in one line that adds up" (crops: List<(Species, CropSize)>) {
+  baskets = baskets_of(crops.map(((kind, count)) => (kind, Int(count))))
+  gathered.expect_true_line(notice(:gathered(baskets)), baskets)
+}
+
+test "crops that tie are named in the almanac's order, however many there are" {
+  (kinds, count) = (Species.all[each(0..=Species.all.size)..], each(1, 2, 9, 10))
+  baskets = baskets_of(kinds.map(kind => (kind, count)))
+  gathered.expect_true_line(notice(:gathered(baskets)), baskets)
 }
