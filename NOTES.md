@@ -11,9 +11,6 @@
 - Should the last season bring seedlings that can't bear? Only gotukola bears in its first season, so
   at least two of the last three are useless, and in about a quarter of gardens all are. The tray could
   mark them, or be smaller, which would change the numbered gardens.
-- Is one line enough for a season's harvest? In about half the seasons of a winning game, it ends in …
-  before the smallest crops. The total and the wish list are still whole. A second line would need a
-  row of the picture, or a taller window.
 
 ## Rules that must always hold
 1. My vine always has a tree to climb, and never climbs higher than that tree.
@@ -26,6 +23,7 @@
 7. Every garden that I'm dealt can be won, and its number always gives me the same garden.
 8. Undo takes back one of this season's moves. It never unroots a tree, takes back a harvest or gives
    me an extra move.
+9. The harvest line is never cut short, and its numbers add up to what I gathered.
 
 ## Other rules
 - Seasons alternate between Yala, with a sun of 9, and Maha, with 8. Light never falls below 0.
@@ -41,6 +39,11 @@
 - A transplant keeps a plant's age. A tall sapling takes its vine along, and a vine that's moved to a
   shorter tree is cut back to its height.
 - The season can't end while a plant is held, since the screen then previews a move that isn't made.
+- A season's harvest takes one line of 78 columns, with the largest crops first and ties in the
+  almanac's order. If they don't all fit, it names as many as fit with " and N more.", where N counts
+  the other baskets. The results screen lists every crop.
+- After e, the harvest stands in for the line about the cursor's spot until the next key, whichever
+  that is. The sentence about the next season shows along with it.
 - The household has two wishes to cook and two to share, for eight different crops, always with pepper.
   Each amount is nine tenths, rounded down, of what the built-in planner harvests from the same
   seedlings.

@@ -158,6 +158,10 @@ pub fn App.end_season(edit self) {
   @before_moves.clear()
 }
 
+pub fn App.dismiss_harvest(edit self) {
+  if @notice is :gathered(_) { @notice = none }
+}
+
 // Returns whether leaving now would throw away any play.
 pub fn App.is_under_way(self) -> Bool { not @game.is_over() and @game != Game.new(@puzzle.nursery) }
 

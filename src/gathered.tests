@@ -8,7 +8,7 @@ fn wordings(baskets: Baskets) -> List<Text> {
   total = baskets.total()
   if total == 0 { return ["You gathered nothing."] }
   var lines = List<Text>(), rest = total
-  var start = if total == 1 { "You gathered 1 basket:" } else { "You gathered {total} baskets:" }
+  var start = "You gathered {total.with_commas()} {if total == 1 { "basket" } else { "baskets" }}:"
   for count in reverse 1..=total {
     for kind in Species.all {
       if baskets.of(kind) != count { continue }
@@ -27,7 +27,7 @@ pub fn expect_true_line(line: Str, baskets: Baskets) {
 
   // However it's worded, a player who adds it up gets what was gathered.
   if line.cut_text(": ").1 is some(crops) {
-    expect number_after(line, "You gathered ") == baskets.total()
+    expect number_after(line.replace(",", ""), "You gathered ") == baskets.total()
     expect crops.words().filter_map(word => word.to_int()).sum() == baskets.total()
   }
 }

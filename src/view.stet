@@ -50,13 +50,19 @@ fn whole_screen(edit state: App) {
 }
 
 fn season(edit state: App, shown: Game) {
+  // The harvest hides the line about the spot, so any key dismisses it, and then acts as usual.
+  ui.intercept_keys(_ => {
+    state.dismiss_harvest()
+    false
+  })
+
   ui.canvas(height: :fixed(board.rows), (edit frame) => {
     board.draw(edit frame, shown.garden.row, shown.monsoon().sun)
     board.draw_cursor(edit frame, state.cursor, cursor_color(state))
   })
 
   ui.column(padding: (1, 0), () => {
-    ui.label(words.about_spot(state.plant_in_focus(), state.cursor.layer))
+    caption(state)
     tray(state)
     status_line(state)
   })
@@ -153,6 +159,17 @@ fn cursor_color(state: App) -> tui.Color {
   if state.hand is :empty { :cyan } else if state.obstacle() is none { :green } else { :red }
 }
 
+const notice_style = Style { color: :yellow, bold: true }
+
+// A harvest goes here, which leaves the status line free to tell of the next season.
+fn caption(state: App) {
+  if state.notice is some(notice) and notice is :gathered(_) {
+    ui.label(words.notice(notice), style: notice_style)
+  } else {
+    ui.label(words.about_spot(state.plant_in_focus(), state.cursor.layer))
+  }
+}
+
 fn tray(state: App) {
   ui.row(gap: 2, () => {
     ui.label("Seedlings", style: Style { bold: true })
@@ -168,8 +185,8 @@ fn tray(state: App) {
 }
 
 fn status_line(state: App) {
-  if state.notice is some(notice) {
-    ui.label(words.notice(notice), style: Style { color: :yellow, bold: true })
+  if state.notice is some(notice) and notice is not :gathered(_) {
+    ui.label(words.notice(notice), style: notice_style)
   } else if state.obstacle() is some(reason) {
     ui.label(words.refusal(reason), style: Style { color: :yellow })
   } else if state.hand is not :empty {

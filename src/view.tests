@@ -122,7 +122,7 @@ test "the season can't end while a plant is being tried out" {
 
 test "a tree that has rooted can't be lifted, and undo doesn't reach back past a harvest" {
   var player = Player.new()
-  expect player.press("1\re").contains("roots in 1 season")
+  expect player.press("1\re{left}{right}").contains("roots in 1 season")
   expect player.press("u").contains("No move has been made")
   expect player.press("e\r").contains("That tree has rooted") and player.state.hand is :empty
 }
@@ -383,7 +383,7 @@ test "the leaving dialog can replay the garden, or deal another" {
 
 test "r and n do nothing in the middle of a game" {
   var player = Player.new()
-  screen = player.press("1\re")
+  screen = player.press("1\re{left}")
   expect player.press("rn") == screen
 }
 

@@ -49,7 +49,7 @@ pub fn notice(what: Notice) -> Text {
     :refused(reason) => refusal(reason)
     :nothing_to_undo => "No move has been made this season."
     :hand_is_full => "Put the plant down with Enter, or back with Esc, before the season ends."
-    :gathered(baskets) => "You gathered {listing(baskets)}"
+    :gathered(baskets) => harvest_line(baskets)
   }
 }
 
@@ -61,12 +61,33 @@ pub fn outlook(now: Game) -> Text {
   "Next season is {monsoon.title} ☼{monsoon.sun}, with {seedlings[0]}, {seedlings[1]} and {seedlings[2]}."
 }
 
-// The largest crops come first, in case the line is cut short.
-pub fn listing(baskets: Baskets) -> Text {
+// The sort is stable, so crops that tie stay in the almanac's order.
+fn largest_first(baskets: Baskets) -> List<Species> {
+  Species.all.filter(kind => baskets.of(kind) > 0).sorted_by(kind => -baskets.of(kind))
+}
+
+// The smallest `unnamed` crops are only counted.
+pub fn listing(baskets: Baskets, unnamed: Size = 0) -> Text {
   if baskets.total() == 0 { return "nothing." }
-  crops = Species.all.filter(kind => baskets.of(kind) > 0).sorted_by(kind => -baskets.of(kind))
-  counts = crops.map(kind => "{baskets.of(kind)} {kind}")
-  "{baskets.total().with_noun("basket", "baskets")}: {counts.join(", ")}."
+  crops = largest_first(baskets)
+  named = crops[..crops.size - unnamed]
+  counts = named.map(kind => "{baskets.of(kind)} {kind}")
+  more = baskets.total() - named.sum(kind => baskets.of(kind))
+  ending = if more > 0 { " and {more} more." } else { "." }
+  "{baskets.total().with_noun("basket", "baskets")}: {counts.join(", ")}{ending}"
+}
+
+// The screen's 80 columns, less a margin on each side.
+const line_width = 78
+
+// Names as many crops as fit in one line.
+fn harvest_line(baskets: Baskets) -> Text {
+  var unnamed: Size = 0
+  loop {
+    line = "You gathered {listing(baskets, unnamed)}"
+    if line.char_count() <= line_width { return line }
+    unnamed += 1
+  }
 }
 
 pub table verdict(score: Int) -> Str {
