@@ -336,6 +336,26 @@ test "the results name every crop" {
   }
 }
 
+test "the last season's tray marks the seedlings that are too late, and no others" {
+  var player = Player.with_many_crops(season: 11)
+  expect reading.of(player.press("")).tray()
+    == " Seedlings   1 gotukola ☼4-5    2 chili ☼7-9    3 ginger ☼3-4"
+  expect reading.of(player.press("e")).tray()
+    == " Seedlings   1 chili too late    2 turmeric too late    3 gotukola ☼4-5"
+}
+
+test "a seedling that's too late can still be planted, for a move" {
+  var player = Player.new(garden: 3)
+  expect reading.of(player.press("e".repeat(9))).tray()
+    == " Seedlings   1 cardamom ☼1-3    2 cinnamon ☼7-9    3 pepper ☼4-6"
+  expect reading.of(player.press("ee")).tray()
+    == " Seedlings   1 ginger too late    2 chili too late    3 turmeric too late"
+
+  planted = reading.of(player.press("1\r"))
+  expect planted.cell(3, Int(Layer.ground)).name == "ginger"
+  expect planted.header().contains("Moves ●●○") and planted.tray().contains("1 planted")
+}
+
 test "a garden's solution, typed in, wins it" {
   var player = Player.new(garden: each(1, 2, 3)), screen = player.press("")
   for moves in copy player.state.puzzle.solution {
