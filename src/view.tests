@@ -1,7 +1,9 @@
 // A Session runs the view with no terminal.
 import random
 import ./contrast
+import ./garden { Garden }
 import ./gathered
+import ./harvest
 import ./light
 import ./plants { Plant, Plot, Spot, plot_count }
 import ./reading { Hope, Reading, number_after }
@@ -174,9 +176,29 @@ fn expect_true_grid(seen: Reading, row: plants.Row, cursor: Spot) {
   }
 }
 
+// Plants the seedling in this season, and keeps it in light that it likes until the game ends. A
+// vine gets a grown tree to climb.
+fn bears_if_pampered(kind: Species, season: Int) -> Bool {
+  var trial = Garden.new(), sun = kind.low
+  if kind.layer is :vine {
+    trial.plant(:areca, 0) catch _ { panic("the plot is bare") }
+    for _ in 1..Species.areca.top { trial.grow(9) }
+    sun += Species.areca.shade
+  }
+
+  trial.plant(kind, 0) catch _ { panic("there's room for it") }
+  for _ in season..=12 {
+    if harvest.from_row(trial.row, sun).of(kind) > 0 { return true }
+    trial.grow(sun)
+  }
+
+  false
+}
+
 fn expect_true_seedlings(seen: Reading, state: App, season: Int) {
   for at, kind in state.puzzle.nursery[season - 1] {
-    label = if state.game.tray[at] is none { "planted" } else { "{kind} ☼{kind.low}-{kind.high}" }
+    hint = if bears_if_pampered(kind, season) { "☼{kind.low}-{kind.high}" } else { "too late" }
+    label = if state.game.tray[at] is none { "planted" } else { "{kind} {hint}" }
     expect seen.tray().contains(" {at + 1} {label}")
   }
 
