@@ -8,9 +8,6 @@
 - Should every garden take thought to win? The hopes come from a simple planner, so a few are low enough
   to meet by luck. With 200 blind games in each of gardens 0 to 9999, 33 gardens were won, and number
   6948 five times. Throwing such deals out would change the gardens that those numbers give.
-- Should the last season bring seedlings that can't bear? Only gotukola bears in its first season, so
-  at least two of the last three are useless, and in about a quarter of gardens all are. The tray could
-  mark them, or be smaller, which would change the numbered gardens.
 
 ## Rules that must always hold
 1. My vine always has a tree to climb, and never climbs higher than that tree.
@@ -24,6 +21,8 @@
 8. Undo takes back one of this season's moves. It never unroots a tree, takes back a harvest or gives
    me an extra move.
 9. The harvest line is never cut short, and its numbers add up to what I gathered.
+10. A seedling is marked too late just when it couldn't bear before the game ends, even in light that
+    it likes.
 
 ## Other rules
 - Seasons alternate between Yala, with a sun of 9, and Maha, with 8. Light never falls below 0.
@@ -36,6 +35,8 @@
 - Chili, turmeric, gotukola and ginger are cleared after four seasons. Nothing else can be removed.
 - Each season brings three different seedlings and three moves. Neither carries over. The first brings
   a tall tree and pepper, and only the short-lived crops come too late to bear.
+- A seedling that's too late may still be planted, for a move. The mark goes by the species and the
+  season alone, so a vine isn't marked for want of a tree.
 - A transplant keeps a plant's age. A tall sapling takes its vine along, and a vine that's moved to a
   shorter tree is cut back to its height.
 - The season can't end while a plant is held, since the screen then previews a move that isn't made.

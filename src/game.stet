@@ -76,6 +76,11 @@ pub fn monsoon_after(seasons_done: Size) -> Monsoon {
 
 pub fn Game.monsoon(self) -> Monsoon { monsoon_after(@seasons_done) }
 
+// A seedling that's planted now couldn't bear by the last harvest, even in light that it likes.
+pub fn is_too_late(kind: Species, seasons_done: Size) -> Bool {
+  seasons_done + kind.ripe > season_count
+}
+
 // Returns what the garden would give if the season ended now.
 pub fn Game.preview(self) -> Baskets {
   claim if @seasons_done < 12 {

@@ -118,8 +118,8 @@ fn pick_menu(edit rng: Rng) -> Menu? {
 }
 
 // Nothing comes too late to bear, except that the quick ground crops come to the very end.
-fn is_in_season(kind: Species, seasons_done: Int) -> Bool {
-  seasons_done + kind.ripe <= season_count or kind.lifespan() is not none
+fn is_in_season(kind: Species, seasons_done: Size) -> Bool {
+  not game.is_too_late(kind, seasons_done) or kind.lifespan() is not none
 }
 
 fn pick_seedling(edit rng: Rng, crops: [Species], is_allowed: fn(Species) -> Bool) -> Species {

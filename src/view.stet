@@ -176,7 +176,8 @@ fn tray(state: App) {
     for at in 0..game.tray_size {
       if state.game.tray[at] is some(kind) {
         is_held = state.hand == :seedling(at)
-        ui.label(" {at + 1} {kind} {words.liking(kind)} ", style: Style { reverse: is_held })
+        hint = words.seedling_hint(kind, state.game)
+        ui.label(" {at + 1} {kind} {hint} ", style: Style { reverse: is_held })
       } else {
         ui.label(" {at + 1} planted ", style: Style { dim: true })
       }

@@ -7,6 +7,10 @@ import ./species { Layer, Species }
 
 pub fn liking(kind: Species) -> Text { "☼{kind.low}-{kind.high}" }
 
+pub fn seedling_hint(kind: Species, now: Game) -> Text {
+  if game.is_too_late(kind, now.seasons_done) { "too late" } else { liking(kind) }
+}
+
 // A vine or a ground plant has no crown, and so no shade.
 pub fn crown(shade: plants.Shade) -> Text { "{shade.side}·{shade.own}·{shade.side}" }
 
