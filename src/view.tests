@@ -512,6 +512,21 @@ test "? turns between the rules and the almanac, which both fit the screen" {
   expect player.press("1e\x1b") == garden
 }
 
+test "a cacao that has never borne casts its whole shade, as the almanac says" {
+  var player = Player.new()
+  player.plant(:areca, 3)
+  _ = player.press("e")
+  player.plant(:areca, 4)
+  player.plant(:cacao, 3)
+  seen = reading.of(player.press("e".repeat(5) + "\x1b"))
+  expect seen.header().contains("Season 7 of 12") and player.state.game.pantry.of(:cacao) == 0
+  expect seen.lines[13].contains("█☼6 ▲▲    █") and seen.cell(2, Int(Layer.ground)).light == 4
+  expect seen.caption() == "cacao likes ☼3-4, height 3/3, shade 1·2·1, rooted"
+
+  almanac = player.press("??")
+  expect almanac.contains("until it's tall enough to bear") and not almanac.contains("a tree bears")
+}
+
 test "every plant can be seen with 16 colors, at any height and in any light" {
   (kind, sun) = (each(Species.all), each(0..=9))
   var row = [Plot {}; plot_count], frame = tui.Frame.new((width, height))
