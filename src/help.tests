@@ -1,11 +1,14 @@
 import ./game { Monsoon }
-import ./plants
+import ./plants { Plant }
+
+fn almanac() -> Text {
+  var session = ui.Session.new((80, 24))
+  session.render((edit provider) => with ui.View = edit provider { show_almanac() }).text()
+}
 
 // The plain model in game.tests reads the table of species too, so this is what holds the numbers.
 test "the almanac gives every plant's numbers" {
-  var session = ui.Session.new((80, 24))
-  page = session.render((edit provider) => with ui.View = edit provider { show_almanac() })
-  expect page.text().lines()[..=Species.all.size] == [
+  expect almanac().lines()[..=Species.all.size] == [
     "Plant     Layer   Likes  Bears at  Top   Shade",
     "coconut   tall    ☼8-9   5         6     1·2·1",
     "jak       tall    ☼7-9   4         5     2·4·2",
@@ -24,6 +27,26 @@ test "the almanac gives every plant's numbers" {
     "ginger    ground  ☼3-4   2         2            lasts 4 seasons",
     "cardamom  ground  ☼1-3   3         3",
   ]
+}
+
+test "every tree casts the shade that a player would work out from the almanac" {
+  page = almanac()
+  kind = each(Species.all.filter(kind => kind.layer.holds_trees))
+  [_, _, _, bears_at, _, shade] = page.lines()[1 + Int(kind)].words().list() else {
+    panic("a tree has six columns")
+  }
+
+  ripe = bears_at.to_int() else panic("it's a number")
+  whole = shade.split_text("·").filter_map(units => units.to_int())
+  for height in 1..=kind.top {
+    expected = if height < ripe { whole.map(units => units.ceil_div(2)) } else { whole }
+    for age in height - 1..game.season_count {
+      cast = Plant { kind, height, age }.shade()
+      expect expected == [cast.side, cast.own, cast.side]
+    }
+  }
+
+  expect page.contains("A tree casts half, rounded up, until it's tall enough to bear.")
 }
 
 table in_words(count: Int) -> Str {
