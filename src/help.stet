@@ -64,6 +64,7 @@ pub fn show_almanac() {
     })
   }
 
-  ui.label("A seedling starts at height 1, and grows by one a season. Shade is")
-  ui.label("left·own plot·right. Until a tree bears, it casts half, rounded up.")
+  ui.label("A seedling starts at height 1, and grows by one a season.")
+  ui.label("Shade is left·own plot·right.")
+  ui.label("A tree casts half, rounded up, until it's tall enough to bear.")
 }

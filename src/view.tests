@@ -509,6 +509,7 @@ test "? turns between the rules and the almanac, which both fit the screen" {
   almanac = player.press("?")
   expect almanac.contains("jak       tall    ☼7-9   4         5     2·4·2")
   expect almanac.contains("back to the garden") and not almanac.contains("…")
+  expect almanac.starts_with("╭ Almanac") and almanac.trim().ends_with("╯")
   expect player.press("1e\x1b") == garden
 }
 
