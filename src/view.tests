@@ -423,6 +423,17 @@ test "the leaving dialog can replay the garden, or deal another" {
   expect player.state == App.new(puzzle.deal(42))
 }
 
+test "n doesn't deal garden 7 again when the draw gives 7, and r does" {
+  var player = Player.new(garden: 7)
+  first = player.press("")
+  leave = each("e".repeat(12), "1\rq")
+  expect player.press("{leave}r") == first
+
+  Random.below.answer_next(6)
+  _ = player.press("{leave}n")
+  expect player.state.puzzle.number != 7 and not player.state.is_under_way()
+}
+
 test "r and n do nothing in the middle of a game" {
   var player = Player.new()
   screen = player.press("1\re{left}")
