@@ -72,6 +72,8 @@ pub fn random_number() -> Size { 1 + Random.below(9999) }
 
 // The same number always gives the same garden.
 pub fn deal(number: Size) -> Puzzle {
+  claim result.number == number
+
   var rng = random.new(number)
   loop {
     menu = pick_menu(edit rng) else continue
@@ -83,6 +85,13 @@ pub fn deal(number: Size) -> Puzzle {
 
     return Puzzle { number, nursery, wishes: wishes_for(menu, pantry), solution }
   }
+}
+
+pub fn deal_another(leaving: Puzzle) -> Puzzle {
+  claim result.number != leaving.number
+  claim 1 <= result.number <= 9999
+
+  deal(random_number())
 }
 
 fn crops_of(dishes: [Dish]) -> List<Species> {

@@ -123,7 +123,7 @@ fn help_dialog(edit state: App, title: Str, other: (Str, Popup), page: fn()) {
 
 fn start_over_keys(edit state: App) {
   if ui.is_pressed(:char('r')) { state = App.new(state.puzzle) }
-  if ui.is_pressed(:char('n')) { state = App.new(puzzle.deal(puzzle.random_number())) }
+  if ui.is_pressed(:char('n')) { state = App.new(puzzle.deal_another(state.puzzle)) }
 }
 
 fn key_line(keys: [(Str, Str)]) {
