@@ -49,5 +49,6 @@
   Each amount is nine tenths, rounded down, of what the built-in planner harvests from the same
   seedlings.
 - A crop earns its share of 10 points, rounded down, and a whole wish 5 more. A surplus earns nothing.
+- n deals a random garden from 1 to 9999, and never the one that's being left.
 - A game isn't saved, so q asks first once play has begun. Ctrl-C leaves at once, with exit code 130.
 - A window that's too small for the garden takes no moves, and the game waits until it's enlarged.

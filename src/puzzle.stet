@@ -87,11 +87,15 @@ pub fn deal(number: Size) -> Puzzle {
   }
 }
 
+// Drawing again leaves all the other numbers equally likely.
 pub fn deal_another(leaving: Puzzle) -> Puzzle {
   claim result.number != leaving.number
   claim 1 <= result.number <= 9999
 
-  deal(random_number())
+  loop {
+    number = random_number()
+    if number != leaving.number { return deal(number) }
+  }
 }
 
 fn crops_of(dishes: [Dish]) -> List<Species> {

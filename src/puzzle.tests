@@ -8,6 +8,12 @@ test "a number always deals the same garden, and the next deals another" {
   expect deal(7).nursery != deal(8).nursery
 }
 
+test "another garden is drawn for as long as the draw gives the one that's left" {
+  (leaving, other) = each((7, 9999), (9999, 1))
+  for drawn in [leaving, leaving, leaving, other] { Random.below.answer_next(drawn - 1) }
+  expect deal_another(deal(leaving)) == deal(other)
+}
+
 // Returns all that a player gets from a deal: a line for each season, and then one for each wish.
 fn description(puzzle: Puzzle) -> List<Text> {
   var lines: List<Text> = puzzle.nursery.map(tray => "{tray[0]} {tray[1]} {tray[2]}")
