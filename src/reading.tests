@@ -1,4 +1,5 @@
 // Reads the numbers off a screen of 80 by 24, as a player would. It knows nothing about the game.
+import extra/tui { Frame, Style }
 
 // One spot of the grid, such as "areca*" over "☼9 ✓  +2".
 pub data Cell { name: Text, light: Int, baskets: Int, has_cursor: Bool }
@@ -82,3 +83,22 @@ pub fn Reading.hope(self, wish: Int, need: Int) -> Hope {
 
 // Returns the picture, the grid and the wish list.
 pub fn Reading.garden_and_wishes(self) -> List<Text> { @lines[1..16] + @lines[19..23] }
+
+fn style_at(frame: Frame, line: Int, column: Int) -> Style {
+  var end = 0
+  for run in frame.runs()[line] {
+    end += run.text.char_count()
+    if column < end { return run.style }
+  }
+
+  panic("the line ends before column {column}")
+}
+
+// Returns the red, green and blue of a cell's background, added up. Its two lines have to agree.
+pub fn paleness(frame: Frame, plot: Int, layer: Int) -> Int {
+  (line, from) = (8 + 2 * layer, 9 + 10 * plot)
+  background = style_at(frame, line, from).background
+  expect style_at(frame, line + 1, from).background == background
+  :rgb(red, green, blue) = background else panic("a cell has a background of its own")
+  Int(red) + Int(green) + Int(blue)
+}

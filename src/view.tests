@@ -20,14 +20,16 @@ fn Player.new(size: (Int, Int) = (width, height), garden: Size = 1) -> Player {
   Player { state: App.new(puzzle.deal(garden)), session: ui.Session.new(size) }
 }
 
-// Returns the text on the screen after these keys, none of which may be hidden by its colors.
-fn Player.press(edit self, keys: Str) -> Text {
+// Returns the screen after these keys, none of whose text may be hidden by its colors.
+fn Player.frame_after(edit self, keys: Str) -> tui.Frame {
   @session.send_keys(keys, uses_alt: false)
   edit state = @state
   frame = @session.render((edit provider) => with ui.View = edit provider { show(edit state) })
   expect contrast.hidden_text(frame) == []
-  frame.text()
+  frame
 }
+
+fn Player.press(edit self, keys: Str) -> Text { @frame_after(keys).text() }
 
 test "the first screen is a bare garden in full sun" {
   var player = Player.new()
@@ -537,6 +539,39 @@ test "a cacao that has never borne casts its whole shade, as the almanac says" {
 
   almanac = player.press("??")
   expect almanac.contains("until it's tall enough to bear") and not almanac.contains("a tree bears")
+}
+
+test "the ground that a coconut shades is darker than the rest" {
+  var player = Player.new(garden: 4)
+  player.plant(:coconut, 4)
+  (frame, ground) = (player.frame_after(""), Int(Layer.ground))
+  (shaded, open) = (each(2, 3, 4), each(0, 1, 5, 6))
+  seen = reading.of(frame.text())
+  expect seen.cell(shaded, ground).light == 8 and seen.cell(open, ground).light == 9
+  expect reading.paleness(frame, shaded, ground) < reading.paleness(frame, open, ground)
+}
+
+test "of any two cells, the one with more light is paler" {
+  // This has every light from 0 to 9, both in empty cells and behind plants.
+  var row = [Plot {}; plot_count], cells = Set<(Int, Int)>()
+  row[1] = Plot { tall: Plant { kind: :jak, height: 5 }, ground: Plant { kind: :cardamom } }
+  row[2] = Plot { vine: Plant { kind: :pepper }, middle: Plant { kind: :cacao, height: 3 } }
+  for sun in 0..=9 {
+    var grid = tui.Frame.new((width, board.rows)), frame = tui.Frame.new((width, height))
+    board.draw(edit grid, row, sun)
+    frame.put_frame(0, 1 + picture.rows, grid)
+    seen = reading.of(frame.text())
+    for plot in 0..plot_count {
+      for layer in 0..Layer.all.size {
+        cells.add((seen.cell(plot, layer).light, reading.paleness(frame, plot, layer)))
+      }
+    }
+  }
+
+  // Each light has just one shade.
+  by_light = cells.keys().sorted()
+  expect by_light.map(cell => cell.0) == List.filled_by(10, level => level)
+  for level in 1..=9 { expect by_light[level - 1].1 < by_light[level].1 }
 }
 
 test "every plant can be seen with 16 colors, at any height and in any light" {
