@@ -1,5 +1,5 @@
 // Reads the numbers off a screen of 80 by 24, as a player would. It knows nothing about the game.
-import extra/tui { Frame, Style }
+import extra/tui { Color, Frame, Style }
 
 // One spot of the grid, such as "areca*" over "☼9 ✓  +2".
 pub data Cell { name: Text, light: Int, baskets: Int, has_cursor: Bool }
@@ -101,4 +101,11 @@ pub fn paleness(frame: Frame, plot: Int, layer: Int) -> Int {
   expect style_at(frame, line + 1, from).background == background
   :rgb(red, green, blue) = background else panic("a cell has a background of its own")
   Int(red) + Int(green) + Int(blue)
+}
+
+// Returns the color of the four blocks beside a cell of the grid.
+pub fn cursor_color(frame: Frame) -> Color {
+  blocks = frame.runs()[8..16].flat_map(line => line.filter(run => run.text.contains("█")))
+  expect blocks.size == 4 and blocks.all(block => block.style == blocks[0].style)
+  blocks[0].style.color
 }

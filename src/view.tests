@@ -574,6 +574,30 @@ test "of any two cells, the one with more light is paler" {
   for level in 1..=9 { expect by_light[level - 1].1 < by_light[level].1 }
 }
 
+test "the cursor is green for a coconut, red for pepper with no tree, and else cyan" {
+  var player = Player.new(garden: 4)
+  expect reading.cursor_color(player.frame_after("1")) == :green
+  expect reading.cursor_color(player.frame_after("2")) == :red
+  expect reading.cursor_color(player.frame_after("\x1b")) == :cyan
+}
+
+test "in each plot, the cursor is green just when Enter would put the plant down" {
+  var player = Player.with_many_crops(season: 6), colors = List<tui.Color>()
+
+  // These take each seedling, and lift the gotukola of plot 3 and the pepper of plot 1.
+  for pick_up in ["1", "2", "3", "jjj{keys_to_reach(2)} ", "jjjkk{keys_to_reach(0)} "] {
+    for plot in 0..plot_count {
+      color = reading.cursor_color(player.frame_after(pick_up + keys_to_reach(plot)))
+      _ = player.press("\r")
+      expect color == if player.state.hand is :empty { tui.Color.green } else { :red }
+      colors.push_unique(color)
+      _ = player.press("u")
+    }
+  }
+
+  expect colors.size == 2
+}
+
 test "every plant can be seen with 16 colors, at any height and in any light" {
   (kind, sun) = (each(Species.all), each(0..=9))
   var row = [Plot {}; plot_count], frame = tui.Frame.new((width, height))
