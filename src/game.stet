@@ -76,8 +76,24 @@ pub fn monsoon_after(seasons_done: Size) -> Monsoon {
 
 pub fn Game.monsoon(self) -> Monsoon { monsoon_after(@seasons_done) }
 
+// The plant bears at one of the next harvests, if it stays in this light and grows by the garden's
+// rules.
+spec fn bears_within(plant: Plant, level: Int, harvests: Int) -> Bool {
+  claim if plant.kind.units_off(level) == 0 {
+    result == (harvests > max(plant.kind.ripe - plant.height, 0))
+  }
+
+  if harvests <= 0 { return false }
+  grown = Plant { ..plant, height: garden.next_height(plant, level) }
+  harvest.borne(plant, level) > 0 or bears_within(grown, level, harvests - 1)
+}
+
 // A seedling that's planted now couldn't bear by the last harvest, even in light that it likes.
 pub fn is_too_late(kind: Species, seasons_done: Size) -> Bool {
+  claim every level in kind.low..=kind.high {
+    result == not bears_within(Plant { kind }, level, 12 - seasons_done)
+  }
+
   seasons_done + kind.ripe > season_count
 }
 

@@ -193,7 +193,7 @@ spec fn is_spent(plant: Plant) -> Bool {
   plant.kind is :chili | :turmeric | :gotukola | :ginger and plant.age >= 3
 }
 
-spec fn next_height(plant: Plant, level: Int) -> Int {
+pub spec fn next_height(plant: Plant, level: Int) -> Int {
   grows = plant.kind.units_off(level) <= 1 and plant.height < plant.kind.top
   plant.height + if grows { 1 } else { 0 }
 }

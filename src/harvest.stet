@@ -31,7 +31,7 @@ pub fn Baskets.add(edit self, more: Baskets) {
 pub type Yield = Int where 0 <= it <= 5
 
 // A ripe plant bears 2 baskets, or a vine its height less one. One unit off, that's halved.
-spec fn borne(plant: Plant, level: Int) -> Int {
+pub spec fn borne(plant: Plant, level: Int) -> Int {
   units_off = plant.kind.units_off(level)
   if plant.height < plant.kind.ripe or units_off > 1 { return 0 }
   full = if plant.kind.layer == :vine { plant.height - 1 } else { 2 }

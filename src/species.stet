@@ -42,6 +42,9 @@ pub fn Species.lifespan(self) -> Size? {
   if self is :chili | :turmeric | :gotukola | :ginger { 4 } else { none }
 }
 
+// A crop that grows each season is ripe before it's cleared.
+claim every kind: Species { kind.lifespan() is not some(seasons) or kind.ripe <= seasons }
+
 // A plant copes with light that's one unit off what it likes, and stalls in anything worse.
 pub type Mood = thriving | coping | stalled
 
