@@ -35,7 +35,14 @@ fn play(program: exec.Command, opening: [Str]) {
   // Every garden begins with a tall tree and a pepper vine.
   terminal.add("1\r2\r".bytes)
   wait_for(terminal, edit screen, "2 planted")
-  terminal.add("e".repeat(12).bytes)
+
+  // The harvest shows along with the next season, until the next key.
+  terminal.add("e".bytes)
+  wait_for(terminal, edit screen, "You gathered nothing.")
+  wait_for(terminal, edit screen, "Next season is Yala")
+  terminal.add("x".bytes)
+  wait_for(terminal, edit screen, "pepper likes")
+  terminal.add("e".repeat(11).bytes)
   wait_for(terminal, edit screen, "Twelve seasons have passed")
   terminal.add("q".bytes)
 
