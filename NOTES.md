@@ -1,14 +1,5 @@
 # Notes
 
-## Open questions
-- SPEC.md says that a vine needs a *living* support, but not whether a tree can die. Here none does:
-  a plant in the wrong light stalls, and the only supports are tall trees.
-- It doesn't say what counts as a tree, or when one is rooted. Here everything in the tall and middle
-  layers is a tree with a crown, and it's rooted once it has spent two seasons in the garden.
-- Should every garden take thought to win? The hopes come from a simple planner, so a few are low enough
-  to meet by luck. With 200 blind games in each of gardens 0 to 9999, 33 gardens were won, and number
-  6948 five times. Throwing such deals out would change the gardens that those numbers give.
-
 ## Rules that must always hold
 1. My vine always has a tree to climb, and never climbs higher than that tree.
 2. Once my tree has rooted, it stays in its plot.
@@ -26,6 +17,8 @@
 
 ## Other rules
 - Seasons alternate between Yala, with a sun of 9, and Maha, with 8. Light never falls below 0.
+- No tree dies: a plant in the wrong light only stalls. Any tall tree is a living support.
+- Every plant of the tall and middle layers is a tree. It roots after two seasons in the garden.
 - A vine has a place of its own under the tall tree's crown, with the middle layer's light. Vines and
   ground plants have no crown. A tall tree also shades a shorter tall tree in the next plot.
 - A tree that's too short to bear casts half its shade, rounded up.
@@ -48,6 +41,7 @@
 - The household has two wishes to cook and two to share, for eight different crops, always with pepper.
   Each amount is nine tenths, rounded down, of what the built-in planner harvests from the same
   seedlings.
+- A rare garden may be won by luck, and it isn't thrown out for that.
 - A crop earns its share of 10 points, rounded down, and a whole wish 5 more. A surplus earns nothing.
 - n deals a random garden from 1 to 9999, and never the one that's being left.
 - A game isn't saved, so q asks first once play has begun. Ctrl-C leaves at once, with exit code 130.
