@@ -158,9 +158,7 @@ pub fn App.end_season(edit self) {
   @before_moves.clear()
 }
 
-pub fn App.dismiss_harvest(edit self) {
-  if @notice is :gathered(_) { @notice = none }
-}
+pub fn App.dismiss_notice(edit self) { @notice = none }
 
 // Returns whether leaving now would throw away any play.
 pub fn App.is_under_way(self) -> Bool { not @game.is_over() and @game != Game.new(@puzzle.nursery) }

@@ -51,10 +51,13 @@ fn whole_screen(edit state: App) {
 
 fn season(edit state: App, shown: Game) {
   // The harvest hides the line about the spot, so any key dismisses it, and then acts as usual.
-  ui.intercept_keys(_ => {
-    state.dismiss_harvest()
-    false
-  })
+  // Intercepting makes each key slower, so it's only done while there's a harvest to dismiss.
+  if state.notice is :gathered(_) {
+    ui.intercept_keys(_ => {
+      state.dismiss_notice()
+      false
+    })
+  }
 
   ui.canvas(height: :fixed(board.rows), (edit frame) => {
     board.draw(edit frame, shown.garden.row, shown.monsoon().sun)
