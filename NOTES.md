@@ -14,6 +14,9 @@
 9. The harvest line is never cut short, and its numbers add up to what I gathered.
 10. A seedling is marked too late just when it couldn't bear before the game ends, even in light that
     it likes.
+11. What I see ahead, and the score that I'm told, are just what I get if I put down what I hold and
+    then only end seasons.
+12. Looking ahead never changes my game.
 
 ## Other rules
 - Seasons alternate between Yala, with a sun of 9, and Maha, with 8. Light never falls below 0.
@@ -46,3 +49,26 @@
 - n deals a random garden from 1 to 9999, and never the one that's being left.
 - A game isn't saved, so q asks first once play has begun. Ctrl-C leaves at once, with exit code 130.
 - A window that's too small for the garden takes no moves, and the game waits until it's enlarged.
+
+### Looking ahead
+- f looks one season further, as far as season 12, and b one nearer, as far as the present. Either
+  clears a refusal or another notice. At its limit, and on the results screen, it does nothing, like
+  a key that isn't used.
+- A look shows that season's picture, sun, grid, line about the spot and wish list, and its season,
+  harvest and score in the header. "4 seasons ahead" replaces the game's name, in a color that stands
+  out. The moves and the tray are the present's, so a look gives away no later seedlings.
+- If the held plant can't go there now, a look shows the garden without that move. The red cursor, the
+  line about the held plant and the refusal are the present's.
+- During a look, the line under the tray tells how all twelve seasons would end, unless a refusal or
+  another notice takes its place. With no move being tried, as when a lifted plant is over its own
+  spot, it's "With no more moves, you'd score 54."
+- With a move being tried, that line compares just that move with none: "You'd score 37, not 27" or
+  "You'd still score 27". It then lists each wished-for crop whose total would change, even beyond its
+  hope. The largest gain or loss comes first, and ties go in the almanac's order. If they don't all fit
+  78 columns, it names as many as fit with " and others."
+- Pointing, taking a seedling, putting a plant down or back, and undo act on the present garden, and
+  keep the look. So does opening or closing a dialog.
+- During a look with nothing held, Esc, Enter, Space and e only come back to the present.
+- A replayed or new garden starts in the present.
+- Looking or not, a seedling has ♥ if its crop is wished for and would end short of its hope with no
+  more moves, unless it's too late. What's held doesn't count until it's put down.
