@@ -224,3 +224,13 @@ pub fn Game.end_season(edit self) -> Baskets {
 
   gathered
 }
+
+// Returns the game after this many more seasons with no moves, or at its end if that comes sooner.
+pub fn Game.after_waiting(self, seasons: Size) -> Game {
+  var later = copy self
+  for _ in 0..min(seasons, season_count - @seasons_done) { _ = later.end_season() }
+  later
+}
+
+// Returns the pantry that the game would end with if no more moves were made.
+pub fn Game.final_pantry(self) -> Baskets { @after_waiting(season_count).pantry }

@@ -29,6 +29,17 @@ test "pepper on an areca palm, through a whole game" {
   expect game.preview().total() == 0
 }
 
+test "waiting stops at the end of the game" {
+  var game = game_of([:areca, :pepper, :chili])
+  game.play(:plant(0, 0))
+  game.play(:plant(1, 0))
+  expect game.after_waiting(0) == game
+  expect game.after_waiting(6).pantry.of(:pepper) == 4 and game.final_pantry().of(:pepper) == 22
+
+  ended = game.after_waiting(each(12, 13))
+  expect ended.is_over() and ended.after_waiting(1) == ended
+}
+
 // A slow, plain version of the rules as the help page gives them. It keeps a flat list of plants,
 // and takes nothing from the game but the numbers in the table of species.
 data ModelPlant { kind: Species, plot: Int, height: Int = 1, age: Int = 0 }
@@ -137,6 +148,21 @@ fn random_move(edit rng: random.Rng) -> Move {
   :transplant(Spot { plot: rng.below(7), layer: Layer.all[rng.below(4)] }, to)
 }
 
+// However long the game waits, it has the plants and the baskets that the model would have by then.
+fn expect_same_future(game: Game, present: Model) {
+  var model = copy present, totals = Species.all.map(kind => Int(game.pantry.of(kind)))
+  for seasons in 1..=13 - present.season {
+    for at, kind in Species.all { totals[at] += model.baskets(kind) }
+    model.end_season()
+
+    later = game.after_waiting(seasons)
+    expect plants_in(later) == model.plants.sorted_by(plant => (plant.plot, Int(plant.kind.layer)))
+    expect Species.all.map(kind => Int(later.pantry.of(kind))) == totals
+  }
+
+  expect Species.all.map(kind => Int(game.final_pantry().of(kind))) == totals
+}
+
 test "a whole game agrees with the plain model" (seed: u32) {
   var rng = random.new(seed), nursery: Nursery = [[Species.jak; tray_size]; season_count]
   for edit tray in nursery {
@@ -150,6 +176,7 @@ test "a whole game agrees with the plain model" (seed: u32) {
       if model.play(move, seedlings) { game.play(move) } else { expect game.play(move) fails _ }
     }
 
+    expect_same_future(game, model)
     gathered = game.end_season()
     for kind in Species.all { expect gathered.of(kind) == model.baskets(kind) }
     model.end_season()

@@ -25,9 +25,8 @@ fn candidates(state: Game) -> List<Move> {
 // Judges a game by how it would end with no more moves. The square root favors an even spread of
 // the crops over a glut of one.
 fn promise(state: Game, crops: [Species]) -> Int {
-  var future = copy state
-  while not future.is_over() { _ = future.end_season() }
-  crops.sum(crop => (100 * future.pantry.of(crop)).isqrt())
+  pantry = state.final_pantry()
+  crops.sum(crop => (100 * pantry.of(crop)).isqrt())
 }
 
 // Returns none if no move is better than waiting.
