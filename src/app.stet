@@ -1,5 +1,5 @@
 // The state of the interface, and what the player can do to it. It knows nothing about the screen.
-import ./game { Game, Move, TrayIndex }
+import ./game { Game, Move, TrayIndex, season_count }
 import ./garden
 import ./harvest { Baskets }
 import ./household
@@ -21,10 +21,12 @@ pub type App {
   pub readonly cursor: Spot = Spot { plot: plot_count / 2, layer: :tall },
   pub readonly hand: Hand = :empty,
   pub readonly notice: Notice? = none,
+  pub readonly seasons_ahead: Size = 0,  // How far the player is looking past the present.
   pub popup: Popup? = none,
   before_moves: List<Game> = [],  // The game as it was before each of this season's moves.
 }
   claim @game.nursery == @puzzle.nursery
+  claim @seasons_ahead == 0 or @game.seasons_done + @seasons_ahead < 12
 
   // There's one game to go back to for each move that's been spent, and all are from this season.
   claim @before_moves.size == if @game.is_over() { 0 } else { 3 - @game.moves_left }
@@ -68,6 +70,27 @@ fn App.refuse(edit self, reason: game.Refusal) { @notice = :refused(reason) }
 
 pub fn App.put_back(edit self) { (@hand, @notice) = (:empty, none) }
 
+// Puts back the plant that's held, or with none, ends the look.
+pub fn App.back_out(edit self) {
+  if @hand is :empty { @look_at(0) } else { @put_back() }
+}
+
+pub fn App.is_looking_ahead(self) -> Bool { @seasons_ahead > 0 }
+
+pub fn App.look_further(edit self) {
+  if @game.seasons_done + @seasons_ahead + 1 < season_count { @look_at(@seasons_ahead + 1) }
+}
+
+pub fn App.look_nearer(edit self) {
+  if @is_looking_ahead() { @look_at(@seasons_ahead - 1) }
+}
+
+fn App.look_at(edit self, seasons_ahead: Size) {
+  proved require seasons_ahead == 0 or @game.seasons_done + seasons_ahead < 12
+
+  (@seasons_ahead, @notice) = (seasons_ahead, none)
+}
+
 // Returns the move that putting down the held plant would make.
 fn App.pending_move(self) -> Move? {
   match @hand {
@@ -95,19 +118,23 @@ spec fn has_put_down(state: App, after: Game) -> Bool {
   }
 }
 
-// Lifts the plant under the cursor, or puts down the one that's held.
+// Lifts the plant under the cursor, or puts down the one that's held. During a look, the plant on
+// the screen may not be the one that's there now, so an empty hand only ends the look.
 pub fn App.use_hand(edit self) {
   claim has_put_down(old self, @game)
 
   // The game becomes the one that was being tried out on the screen.
-  claim @game == (old self).shown()
+  claim @game == (old self).tried()
   claim if @game == old @game {
     @before_moves == old @before_moves
   } else {
     @before_moves == old @before_moves + [old @game] and @hand is :empty
   }
 
-  if @hand is :empty { return @lift() }
+  if @hand is :empty {
+    return if @is_looking_ahead() { @look_at(0) } else { @lift() }
+  }
+
   move = @pending_move() else return @put_back()
   before = @game
   @game.play(move) catch reason { return @refuse(reason) }
@@ -134,11 +161,11 @@ pub fn App.undo(edit self) {
 }
 
 // The season can't end with a plant in hand, since the screen then previews a move that hasn't been
-// made.
+// made. Nor can it during a look, which previews another season's harvest.
 pub fn App.end_season(edit self) {
   // One season passes, and the pantry gains just what the screen's game previews. Or else nothing
   // happens.
-  claim if old @hand is :empty and not (old @game).is_over() {
+  claim if old @hand is :empty and old @seasons_ahead == 0 and not (old @game).is_over() {
     @game.seasons_done == old @game.seasons_done + 1
       and @notice == some(Notice.gathered((old self).shown().preview()))
       and every kind: Species {
@@ -154,6 +181,7 @@ pub fn App.end_season(edit self) {
     return
   }
 
+  if @is_looking_ahead() { return @look_at(0) }
   @notice = :gathered(@game.end_season())
   @before_moves.clear()
 }
@@ -163,11 +191,15 @@ pub fn App.dismiss_notice(edit self) { @notice = none }
 // Returns whether leaving now would throw away any play.
 pub fn App.is_under_way(self) -> Bool { not @game.is_over() and @game != Game.new(@puzzle.nursery) }
 
-pub fn App.score(self) -> Int { household.score(@puzzle.wishes, @game.pantry) }
+// Returns the score as it stands in the season that the screen shows.
+pub fn App.score(self) -> Int { household.score(@puzzle.wishes, @shown().pantry) }
 
-// Returns the game that the screen shows. A held plant stands at the cursor if it can, so that the
-// player can try a spot before spending a move.
-pub fn App.shown(self) -> Game {
+// Returns the game that the screen shows.
+pub fn App.shown(self) -> Game { @tried().after_waiting(@seasons_ahead) }
+
+// Returns the present game, with a held plant standing at the cursor if it can, so that the player
+// can try a spot before spending a move.
+fn App.tried(self) -> Game {
   var tried = copy @game
   if @pending_move() is some(move) {
     tried.play(move) catch _ {}

@@ -31,6 +31,9 @@ fn Reading.part(self, line: Int, from: Int, width: Int) -> Text {
 
 pub fn Reading.header(self) -> Str { @lines[0] }
 
+// This is the game's name, or how far ahead the player is looking.
+pub fn Reading.title(self) -> Text { @part(0, 0, 21) }
+
 pub fn Reading.weather(self) -> Text { @part(1, 0, 9) }
 
 // The layers are counted from the top.
@@ -44,6 +47,11 @@ pub fn Reading.cell(self, plot: Int, layer: Int) -> Cell {
     baskets: gain_in(facts),
     has_cursor,
   }
+}
+
+// Returns a cell's second line, such as "☼9 ✓ +2".
+pub fn Reading.facts(self, plot: Int, layer: Int) -> Text {
+  @part(9 + 2 * layer, 9 + 10 * plot, 9).words().list().join(" ")
 }
 
 // Returns the +N of each crop's cells, added up.
@@ -102,6 +110,9 @@ pub fn paleness(frame: Frame, plot: Int, layer: Int) -> Int {
   :rgb(red, green, blue) = background else panic("a cell has a background of its own")
   Int(red) + Int(green) + Int(blue)
 }
+
+// Returns the style of the game's name, or of what stands in its place.
+pub fn title_style(frame: Frame) -> Style { style_at(frame, 0, 1) }
 
 // Returns the color of the four blocks beside a cell of the grid.
 pub fn cursor_color(frame: Frame) -> Color {

@@ -83,6 +83,8 @@ fn season(edit state: App, shown: Game) {
 
   cursor_keys(edit state)
   hand_keys(edit state)
+  if ui.is_pressed(:char('f')) { state.look_further() }
+  if ui.is_pressed(:char('b')) { state.look_nearer() }
   if ui.is_pressed(:char('e')) { state.end_season() }
 }
 
@@ -206,14 +208,22 @@ fn status_line(state: App) {
   }
 }
 
+// It's reversed, so that a look can't be taken for the present even on a screen with no colors.
+const look_style = Style { color: :magenta, bold: true, reverse: true }
+
 fn header(state: App, shown: Game) {
   now = state.game
   moves = "●".repeat(now.moves_left) + "○".repeat(moves_per_season - now.moves_left)
   ui.row(gap: 2, padding: (1, 0), () => {
-    ui.label("Pepper Needs a Tree", style: Style { color: :green, bold: true })
+    if state.is_looking_ahead() {
+      ui.label("{words.seasons(state.seasons_ahead)} ahead", style: look_style)
+    } else {
+      ui.label("Pepper Needs a Tree", style: Style { color: :green, bold: true })
+    }
+
     ui.spacer()
     if not now.is_over() {
-      ui.label("Season {now.seasons_done + 1} of {season_count}")
+      ui.label("Season {shown.seasons_done + 1} of {season_count}")
       ui.label("Moves {moves}")
       ui.label("Harvest +{shown.preview().total()}", style: Style { color: :yellow, bold: true })
     }
@@ -235,6 +245,6 @@ fn hand_keys(edit state: App) {
   }
 
   if ui.is_pressed(:enter) or ui.is_pressed(:char(' ')) { state.use_hand() }
-  if ui.is_pressed(:escape) { state.put_back() }
+  if ui.is_pressed(:escape) { state.back_out() }
   if ui.is_pressed(:char('u')) { state.undo() }
 }

@@ -303,12 +303,12 @@ fn Player.with_many_crops(season: Int) -> Player {
     [(:coffee, 3), (:gotukola, 3)],
   ]
   var player = Player.new(garden: 4)
-  for seedlings in plantings {
+  for seedlings in plantings.first_items(season - 1) {
     for (kind, plot) in seedlings { player.plant(kind, plot) }
     _ = player.press("e")
   }
 
-  _ = player.press("e".repeat(season - 1 - plantings.size))
+  _ = player.press("e".repeat(max(season - 1 - plantings.size, 0)))
   player
 }
 
@@ -607,6 +607,130 @@ test "every plant can be seen with 16 colors, at any height and in any light" {
   expect contrast.hidden_text(frame) == []
   board.draw(edit frame, row, sun)
   expect contrast.hidden_text(frame) == []
+}
+
+fn Player.read_after(edit self, keys: Str) -> Reading { reading.of(@press(keys)) }
+
+// The garden with many crops in season 3, after that season's plantings.
+fn Player.with_young_cacao() -> Player {
+  var player = Player.with_many_crops(season: 3)
+  player.plant(:cacao, 2)
+  player.plant(:chili, 5)
+  player
+}
+
+test "a look shows the held coconut grown, with the present's moves and tray" {
+  var player = Player.new(garden: 4)
+  tray = player.read_after("1").tray()
+  seen = player.read_after("ffff")
+  expect seen.title() == "4 seasons ahead" and seen.weather() == "Yala ☼9"
+  expect seen.header().ends_with(" Season 5 of 12  Moves ●●●  Harvest +2  Score 0")
+  expect seen.cell(3, Int(Layer.tall)).name == "coconut"
+  expect seen.facts(3, Int(Layer.tall)) == "☼9 ✓ +2"
+  expect seen.caption() == "coconut likes ☼8-9, height 5/6, shade 1·2·1, rooted"
+  expect [2, 3, 4].map(plot => seen.cell(plot, Int(Layer.ground)).light) == [8, 7, 8]
+  expect seen.tray() == tray
+}
+
+test "Enter, e and u act on the present, or come back to it" {
+  var player = Player.new(garden: 4)
+  planted = player.read_after("1ffff\r")
+  expect planted.title() == "4 seasons ahead" and planted.header().contains("Moves ●●○")
+
+  present = player.read_after("\r")
+  expect present.title() == "Pepper Needs a Tree" and player.state.hand is :empty
+  expect present.header().contains("Season 1 of 12  Moves ●●○")
+  expect present.cell(3, Int(Layer.tall)).name == "coconut*"
+  expect player.read_after("fe") == present
+
+  undone = player.read_after("fu")
+  expect undone.title() == "1 season ahead" and undone.header().contains("Moves ●●●")
+  expect player.state.game.garden == Garden.new() and undone.cell(3, Int(Layer.tall)).name == ""
+}
+
+test "with nothing held, Esc, Enter, Space and e only come back to the present" {
+  var player = Player.new()
+  (screen, before) = (player.press("1\r"), player.state)
+  expect player.press("fff" + each("\x1b", "\r", " ", "e")) == screen and player.state == before
+}
+
+test "a held plant still stops the season from ending, and the look stays" {
+  var player = Player.new()
+  seen = player.read_after("1ffe")
+  expect seen.status().starts_with("Put the plant down") and seen.title() == "2 seasons ahead"
+  expect player.state.game.seasons_done == 0
+}
+
+test "a seedling slides along the plots in season 8" {
+  var player = Player.with_young_cacao()
+  far = player.read_after("1fffff{keys_to_reach(3)}")
+  expect far.facts(1, Int(Layer.middle)) == "☼5 ▲" and far.weather() == "Maha ☼8"
+  expect far.header().ends_with(" Season 8 of 12  Moves ●○○  Harvest +16  Score 13")
+
+  near = player.read_after("h")
+  expect near.facts(1, Int(Layer.middle)) == "☼4 ✓ +2"
+  expect near.header().ends_with(" Harvest +18  Score 14")
+
+  expect player.read_after("\x1b").title() == "5 seasons ahead" and player.state.hand is :empty
+  expect player.read_after("\x1b").header().contains("Season 3 of 12")
+}
+
+test "a spot that's taken now is refused, even if it's free in the season that's shown" {
+  var player = Player.with_many_crops(season: 4)
+  (present, before) = (player.read_after("1{keys_to_reach(0)}"), player.state.game)
+  frame = player.frame_after("ff")
+  seen = reading.of(frame.text())
+  expect seen.header().contains("Season 6 of 12") and reading.cursor_color(frame) == :red
+  expect seen.cell(0, Int(Layer.ground)).name == "" and seen.facts(0, Int(Layer.ground)) == "☼4"
+  expect seen.caption() == present.caption() and seen.caption().starts_with("cardamom likes")
+  expect seen.status() == "Something already grows there."
+  expect player.read_after("\r") == seen and player.state.game == before
+}
+
+test "a look stops at season 12 and at the present, and then comes true" {
+  var player = Player.with_many_crops(season: 7)
+  present = player.press("x")
+  look = player.read_after("ffffff")
+  expect look.title() == "5 seasons ahead"
+  expect look.header().ends_with(" Season 12 of 12  Moves ●●●  Harvest +22  Score 48")
+  expect look.hope(0, 0) == Hope { crop: "pepper", stored: 68, coming: 10, amount: 72 }
+  expect player.read_after("b").title() == "4 seasons ahead"
+  expect player.press("bbbbb") == present
+
+  last = player.read_after("eeeeex")
+  expect last.garden_and_wishes() == look.garden_and_wishes() and player.read_after("f") == last
+
+  results = player.press("e")
+  expect results.contains("You scored 54 out of 100.") and player.press(each("f", "b")) == results
+}
+
+test "f and b clear a notice, except at their limits, where they do nothing" {
+  var player = Player.new()
+  notice = "No move has been made this season."
+  expect player.read_after("ub").status() == notice
+  expect player.read_after("f").status() != notice
+  expect player.read_after("f".repeat(10) + "uf").status() == notice
+  expect player.read_after("b").status() != notice
+}
+
+test "a dialog keeps the look, and takes no f or b" {
+  var player = Player.new()
+  look = player.press("1\rff")
+  expect player.press(each("?", "??", "q") + each("", "f", "b") + "\x1b") == look
+}
+
+test "a replayed or new garden starts in the present" {
+  var player = Player.new()
+  Random.below.answer_next(41)
+  seen = player.read_after("1\rffq" + each("r", "n"))
+  expect seen.title() == "Pepper Needs a Tree" and seen.header().contains("Season 1 of 12")
+}
+
+test "a look's title stands out from the game's name" {
+  var player = Player.new()
+  (name, look) = (player.frame_after(""), player.frame_after("f"))
+  expect reading.title_style(name) == Style { color: :green, bold: true }
+  expect reading.title_style(look) == Style { color: :magenta, bold: true, reverse: true }
 }
 
 // Adds up the +N in the grid's cells.

@@ -30,7 +30,7 @@ pub fn about_spot(found: Plant?, layer: Layer) -> Text {
   facts.join(", ")
 }
 
-fn seasons(count: Int) -> Text { count.with_noun("season", "seasons") }
+pub fn seasons(count: Int) -> Text { count.with_noun("season", "seasons") }
 
 table room_for(layer: Layer) -> Str {
   :tall   => "Room for a tall tree."
