@@ -1,4 +1,5 @@
 // The state of the interface, and what the player can do to it. It knows nothing about the screen.
+import ./forecast { Forecast }
 import ./game { Game, Move, TrayIndex, season_count }
 import ./garden
 import ./harvest { Baskets }
@@ -207,6 +208,8 @@ fn App.tried(self) -> Game {
 
   tried
 }
+
+pub fn App.forecast(self) -> Forecast { forecast.of(@puzzle.wishes, @game, @tried()) }
 
 // Returns why the held plant can't go at the cursor.
 pub fn App.obstacle(self) -> game.Refusal? {

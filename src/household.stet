@@ -67,6 +67,10 @@ spec fn share(need: Need, pantry: Baskets) -> Int {
   min(10 * pantry.of(need.crop) / need.amount, 10)
 }
 
+pub fn is_wished_for(wishes: Wishes, crop: Species) -> Bool {
+  wishes.any(wish => wish.needs.any(need => need.crop == crop))
+}
+
 pub fn score(wishes: Wishes, pantry: Baskets) -> Int {
   claim result == wishes.sum(wish => earned(wish, pantry))
   claim 0 <= result <= full_marks

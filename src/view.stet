@@ -195,6 +195,8 @@ fn status_line(state: App) {
     ui.label(words.notice(notice), style: notice_style)
   } else if state.obstacle() is some(reason) {
     ui.label(words.refusal(reason), style: Style { color: :yellow })
+  } else if state.is_looking_ahead() {
+    ui.label(words.forecast_line(state.forecast()), style: Style { color: :magenta, bold: true })
   } else if state.hand is not :empty {
     ui.label("This is how it would be. Enter puts it here, and Esc puts it back.", style: Style {
       color: :green,

@@ -629,13 +629,14 @@ test "a look shows the held coconut grown, with the present's moves and tray" {
   expect seen.facts(3, Int(Layer.tall)) == "☼9 ✓ +2"
   expect seen.caption() == "coconut likes ☼8-9, height 5/6, shade 1·2·1, rooted"
   expect [2, 3, 4].map(plot => seen.cell(plot, Int(Layer.ground)).light) == [8, 7, 8]
-  expect seen.tray() == tray
+  expect seen.tray() == tray and seen.status() == "You'd score 4, not 0: +16 coconut."
 }
 
 test "Enter, e and u act on the present, or come back to it" {
   var player = Player.new(garden: 4)
   planted = player.read_after("1ffff\r")
   expect planted.title() == "4 seasons ahead" and planted.header().contains("Moves ●●○")
+  expect planted.status() == "With no more moves, you'd score 4."
 
   present = player.read_after("\r")
   expect present.title() == "Pepper Needs a Tree" and player.state.hand is :empty
@@ -646,6 +647,7 @@ test "Enter, e and u act on the present, or come back to it" {
   undone = player.read_after("fu")
   expect undone.title() == "1 season ahead" and undone.header().contains("Moves ●●●")
   expect player.state.game.garden == Garden.new() and undone.cell(3, Int(Layer.tall)).name == ""
+  expect undone.status() == "With no more moves, you'd score 0."
 }
 
 test "with nothing held, Esc, Enter, Space and e only come back to the present" {
@@ -666,10 +668,12 @@ test "a seedling slides along the plots in season 8" {
   far = player.read_after("1fffff{keys_to_reach(3)}")
   expect far.facts(1, Int(Layer.middle)) == "☼5 ▲" and far.weather() == "Maha ☼8"
   expect far.header().ends_with(" Season 8 of 12  Moves ●○○  Harvest +16  Score 13")
+  expect far.status() == "You'd score 29, not 27: +12 coconut."
 
   near = player.read_after("h")
   expect near.facts(1, Int(Layer.middle)) == "☼4 ✓ +2"
   expect near.header().ends_with(" Harvest +18  Score 14")
+  expect near.status() == "You'd score 37, not 27: +12 coconut, +7 cacao, +2 pepper."
 
   expect player.read_after("\x1b").title() == "5 seasons ahead" and player.state.hand is :empty
   expect player.read_after("\x1b").header().contains("Season 3 of 12")
@@ -687,6 +691,31 @@ test "a spot that's taken now is refused, even if it's free in the season that's
   expect player.read_after("\r") == seen and player.state.game == before
 }
 
+test "a lifted coconut takes its pepper along, and the forecast names what fits" {
+  var player = Player.with_young_cacao()
+  expect player.read_after("kkk{keys_to_reach(1)}\rf").status()
+    == "With no more moves, you'd score 27."
+  expect player.read_after("ll").status()
+    == "You'd score 20, not 27: -30 pepper, -3 gotukola, -2 cacao, +1 coconut."
+  expect player.read_after("l").status()
+    == "You'd score 19, not 27: -30 pepper, -3 gotukola, -2 cacao and others."
+}
+
+test "a move may change no crop, or two by as much, which go in the almanac's order" {
+  var player = Player.with_many_crops(season: 4)
+  expect player.read_after("1ff{keys_to_reach(2)}").status() == "You'd still score 27."
+  expect player.read_after("\x1b\x1bkh\rfl").status()
+    == "You'd score 25, not 27: -2 cacao, -2 gotukola."
+}
+
+test "a loss can come before a gain, and needn't change the score" {
+  var player = Player.with_many_crops(season: 7)
+  cacao = player.state.game.tray.find(:cacao) else panic("season 7 brings cacao")
+  expect player.read_after("{cacao + 1}f{keys_to_reach(0)}").status()
+    == "You'd score 52, not 54: -3 cardamom, +1 cacao."
+  expect player.read_after("lll").status() == "You'd still score 54: -2 gotukola."
+}
+
 test "a look stops at season 12 and at the present, and then comes true" {
   var player = Player.with_many_crops(season: 7)
   present = player.press("x")
@@ -694,6 +723,7 @@ test "a look stops at season 12 and at the present, and then comes true" {
   expect look.title() == "5 seasons ahead"
   expect look.header().ends_with(" Season 12 of 12  Moves ●●●  Harvest +22  Score 48")
   expect look.hope(0, 0) == Hope { crop: "pepper", stored: 68, coming: 10, amount: 72 }
+  expect look.status() == "With no more moves, you'd score 54."
   expect player.read_after("b").title() == "4 seasons ahead"
   expect player.press("bbbbb") == present
 
@@ -708,9 +738,9 @@ test "f and b clear a notice, except at their limits, where they do nothing" {
   var player = Player.new()
   notice = "No move has been made this season."
   expect player.read_after("ub").status() == notice
-  expect player.read_after("f").status() != notice
+  expect player.read_after("f").status() == "With no more moves, you'd score 0."
   expect player.read_after("f".repeat(10) + "uf").status() == notice
-  expect player.read_after("b").status() != notice
+  expect player.read_after("b").status() == "With no more moves, you'd score 0."
 }
 
 test "a dialog keeps the look, and takes no f or b" {

@@ -1,5 +1,6 @@
 // The sentences that the screen shows.
 import ./app { Notice }
+import ./forecast { Change, Forecast }
 import ./game { Game, season_count }
 import ./harvest { Baskets }
 import ./plants { Plant, seasons_to_root }
@@ -92,6 +93,33 @@ fn harvest_line(baskets: Baskets) -> Text {
     if line.char_count() <= line_width { return line }
     unnamed += 1
   }
+}
+
+pub fn forecast_line(ending: Forecast) -> Text {
+  comparison = ending.comparison else return "With no more moves, you'd score {ending.score}."
+  scores = if ending.score == comparison.score_without {
+    "You'd still score {ending.score}"
+  } else {
+    "You'd score {ending.score}, not {comparison.score_without}"
+  }
+
+  if comparison.changes.is_empty() { "{scores}." } else { with_changes(scores, comparison.changes) }
+}
+
+// Names as many crops as fit in one line.
+fn with_changes(start: Str, changes: [Change]) -> Text {
+  crops = changes.map(change => "{signed(change.baskets)} {change.crop}")
+  var named = crops.size
+  loop {
+    ending = if named < crops.size { " and others." } else { "." }
+    line = "{start}: {crops[..named].join(", ")}{ending}"
+    if line.char_count() <= line_width { return line }
+    named -= 1
+  }
+}
+
+fn signed(number: Int) -> Text {
+  if number > 0 { "+{number}" } else { "{number}" }
 }
 
 pub table verdict(score: Int) -> Str {

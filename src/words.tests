@@ -1,3 +1,4 @@
+import ./forecast { Comparison }
 import ./gathered
 import ./plants { Plot, plot_count }
 
@@ -43,4 +44,27 @@ test "crops that tie are named in the almanac's order, however many there are" {
   (kinds, count) = (Species.all[each(0..=Species.all.size)..], each(1, 2, 9, 10))
   baskets = baskets_of(kinds.map(kind => (kind, count)))
   gathered.expect_true_line(notice(:gathered(baskets)), baskets)
+}
+
+fn line_for(score: Int, score_without: Int, crops: [(Int, Species)]) -> Text {
+  changes = crops.map(((baskets, crop)) => Change { crop, baskets })
+  forecast_line(Forecast { score, comparison: Comparison { score_without, changes } })
+}
+
+test "a forecast may take all 78 columns, and no more" {
+  crops = [(12, Species.cardamom), (-11, :gotukola), (10, :cinnamon), (1, :jak)]
+  expect line_for(100, 27, crops)
+    == "You'd score 100, not 27: +12 cardamom, -11 gotukola, +10 cinnamon, +1 jak."
+
+  whole = line_for(100, 27, crops[..3] + [(1, :coconut)])
+  expect whole == "You'd score 100, not 27: +12 cardamom, -11 gotukola, +10 cinnamon, +1 coconut."
+  cut = line_for(100, 27, crops[..3] + [(1, :turmeric)])
+  expect cut == "You'd score 100, not 27: +12 cardamom, -11 gotukola, +10 cinnamon and others."
+  expect whole.size == 78
+
+  // The ending needs room too.
+  expect line_for(100, 27, [(120, :pepper), (-110, :cardamom), (100, :cinnamon), (10, :turmeric)])
+    == "You'd score 100, not 27: +120 pepper, -110 cardamom, +100 cinnamon and others."
+  expect line_for(100, 27, [(120, :vanilla), (-110, :cardamom), (100, :cinnamon), (10, :turmeric)])
+    == "You'd score 100, not 27: +120 vanilla, -110 cardamom and others."
 }
