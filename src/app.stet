@@ -211,6 +211,13 @@ fn App.tried(self) -> Game {
 
 pub fn App.forecast(self) -> Forecast { forecast.of(@puzzle.wishes, @game, @tried()) }
 
+// The crop would end short of its hope with no more moves, and a seedling could still bear in time.
+// A held plant doesn't count, so the answer stays put while the player tries spots.
+pub fn App.is_needed(self, kind: Species) -> Bool {
+  not game.is_too_late(kind, @game.seasons_done)
+    and household.is_short_of(@puzzle.wishes, kind, @game.final_pantry())
+}
+
 // Returns why the held plant can't go at the cursor.
 pub fn App.obstacle(self) -> game.Refusal? {
   var tried = copy @game

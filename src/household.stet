@@ -71,6 +71,11 @@ pub fn is_wished_for(wishes: Wishes, crop: Species) -> Bool {
   wishes.any(wish => wish.needs.any(need => need.crop == crop))
 }
 
+// The crop is wished for, and this pantry has less of it than was hoped.
+pub fn is_short_of(wishes: Wishes, crop: Species, pantry: Baskets) -> Bool {
+  wishes.any(wish => wish.needs.any(need => need.crop == crop and not need.is_met(pantry)))
+}
+
 pub fn score(wishes: Wishes, pantry: Baskets) -> Int {
   claim result == wishes.sum(wish => earned(wish, pantry))
   claim 0 <= result <= full_marks

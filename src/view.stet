@@ -182,7 +182,8 @@ fn tray(state: App) {
       if state.game.tray[at] is some(kind) {
         is_held = state.hand == :seedling(at)
         hint = words.seedling_hint(kind, state.game)
-        ui.label(" {at + 1} {kind} {hint} ", style: Style { reverse: is_held })
+        heart = if state.is_needed(kind) { "♥" } else { "" }
+        ui.label(" {at + 1} {kind}{heart} {hint} ", style: Style { reverse: is_held })
       } else {
         ui.label(" {at + 1} planted ", style: Style { dim: true })
       }

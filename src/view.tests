@@ -197,10 +197,41 @@ fn bears_if_pampered(kind: Species, season: Int) -> Bool {
   false
 }
 
+// Ends this many seasons, one at a time.
+fn played_on(take from: Game, seasons: Int) -> Game {
+  var later = from
+  for _ in 0..seasons {
+    if later.is_over() { panic("there are only twelve seasons") }
+    _ = later.end_season()
+  }
+
+  later
+}
+
+fn played_out(from: Game) -> Game { played_on(from, 12 - from.seasons_done) }
+
+fn hope_for(crop: Species, wishes: household.Wishes) -> Int? {
+  for wish in wishes {
+    for need in wish.needs {
+      if need.crop == crop { return need.amount }
+    }
+  }
+
+  none
+}
+
 fn expect_true_seedlings(seen: Reading, state: App, season: Int) {
+  ending = played_out(state.game).pantry
   for at, kind in state.puzzle.nursery[season - 1] {
-    hint = if bears_if_pampered(kind, season) { "☼{kind.low}-{kind.high}" } else { "too late" }
-    label = if state.game.tray[at] is none { "planted" } else { "{kind} {hint}" }
+    is_short = hope_for(kind, state.puzzle.wishes) is some(hope) and ending.of(kind) < hope
+    label = if state.game.tray[at] is none {
+      "planted"
+    } else if bears_if_pampered(kind, season) {
+      "{kind}{if is_short { "♥" } else { "" }} ☼{kind.low}-{kind.high}"
+    } else {
+      "{kind} too late"
+    }
+
     expect seen.tray().contains(" {at + 1} {label}")
   }
 
@@ -363,15 +394,15 @@ test "the results name every crop" {
 test "the last season's tray marks the seedlings that are too late, and no others" {
   var player = Player.with_many_crops(season: 11)
   expect reading.of(player.press("")).tray()
-    == " Seedlings   1 gotukola ☼4-5    2 chili ☼7-9    3 ginger ☼3-4"
+    == " Seedlings   1 gotukola♥ ☼4-5    2 chili♥ ☼7-9    3 ginger ☼3-4"
   expect reading.of(player.press("e")).tray()
-    == " Seedlings   1 chili too late    2 turmeric too late    3 gotukola ☼4-5"
+    == " Seedlings   1 chili too late    2 turmeric too late    3 gotukola♥ ☼4-5"
 }
 
 test "a seedling that's too late can still be planted, for a move" {
   var player = Player.new(garden: 3)
   expect reading.of(player.press("e".repeat(9))).tray()
-    == " Seedlings   1 cardamom ☼1-3    2 cinnamon ☼7-9    3 pepper ☼4-6"
+    == " Seedlings   1 cardamom♥ ☼1-3    2 cinnamon♥ ☼7-9    3 pepper♥ ☼4-6"
   expect reading.of(player.press("ee")).tray()
     == " Seedlings   1 ginger too late    2 chili too late    3 turmeric too late"
 
@@ -471,7 +502,7 @@ test "a whole screen, in the middle of a game, with a seedling held" {
     " ground                                          cardamom █ginger   █",
     "         ☼8        ☼8        ☼7        ☼7        ☼8 ▲▲    █☼8 ▲▲    █☼8",
     " ginger likes ☼3-4, height 1/2, bears at 2, 4 seasons left",
-    " Seedlings   1 ginger ☼3-4    2 gotukola ☼4-5    3 banana ☼6-8",
+    " Seedlings   1 ginger♥ ☼3-4    2 gotukola ☼4-5    3 banana ☼6-8",
     " This is how it would be. Enter puts it here, and Esc puts it back.",
     " cook  Ginger coffee        coffee   ······ 0/26      ginger   ······ 0/18",
     " cook  Black pepper curry   pepper   □····· 4+2/29    turmeric ······ 0/12",
@@ -761,6 +792,23 @@ test "a look's title stands out from the game's name" {
   (name, look) = (player.frame_after(""), player.frame_after("f"))
   expect reading.title_style(name) == Style { color: :green, bold: true }
   expect reading.title_style(look) == Style { color: :magenta, bold: true, reverse: true }
+}
+
+test "a seedling has a heart if its crop is wished for and would end short, looking or not" {
+  look = each("", "fff")
+  var fourth = Player.with_many_crops(season: 4), fifth = Player.with_many_crops(season: 5)
+  expect fourth.read_after(look).tray()
+    == " Seedlings   1 cardamom♥ ☼1-3    2 areca ☼6-9    3 clove ☼6-8"
+  expect fifth.read_after(look).tray()
+    == " Seedlings   1 coffee♥ ☼4-6    2 cacao ☼3-4    3 gotukola♥ ☼4-5"
+  expect played_out(fifth.state.game).pantry.of(:cacao) == 9
+}
+
+test "a held plant changes no heart until it's put down" {
+  var player = Player.with_many_crops(season: 5)
+  expect player.read_after("kkk{keys_to_reach(2)}\rl" + each("", "f")).tray().contains("cacao ☼")
+  expect player.read_after("\r").tray().contains("cacao♥ ☼")
+  expect player.read_after("u").tray().contains("cacao ☼")
 }
 
 // Adds up the +N in the grid's cells.
