@@ -23,6 +23,9 @@ const rules = """
   HARVEST  Each +N is just what you'll gather when you end the season.
   SCORE    Each crop that's wished for earns up to 10 points, and each whole
            wish 5 more. Every garden can be played to 100.
+           ♥ marks a seedling whose crop would end short with no more moves.
+  AHEAD    f looks a season further, as if you put down what you hold and made
+           no more moves. b looks one nearer, and Esc comes back.
   """
 
 pub fn show_rules() { ui.text(rules) }

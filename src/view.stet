@@ -72,11 +72,12 @@ fn season(edit state: App, shown: Game) {
 
   wishes(state, shown)
   key_line([
-    ("1-3", "seedling"),
-    ("←↑↓→", "point"),
+    ("1-3", "take"),
+    ("←↑↓→", "aim"),
     ("Enter", "lift/put"),
     ("u", "undo"),
-    ("e", "end season"),
+    ("f", "ahead"),
+    ("e", "harvest"),
     ("?", "help"),
     ("q", "quit"),
   ])

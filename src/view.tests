@@ -508,7 +508,7 @@ test "a whole screen, in the middle of a game, with a seedling held" {
     " cook  Black pepper curry   pepper   □····· 4+2/29    turmeric ······ 0/12",
     " share Betel for the elders areca    ······ 6+2/52    betel    ······ 0/50",
     " share Love cake next door  cinnamon □····· 2+2/14    cardamom ······ 0/14",
-    " 1-3 seedling  ←↑↓→ point  Enter lift/put  u undo  e end season  ? help  q quit",
+    " 1-3 take  ←↑↓→ aim  Enter lift/put  u undo  f ahead  e harvest  ? help  q quit",
   ]
 }
 
@@ -550,6 +550,8 @@ test "? turns between the rules and the almanac, which both fit the screen" {
   expect rules.contains("Grow what")
     and rules.contains("back to the garden")
     and not rules.contains("…")
+  expect ["f looks a season further", "b looks one nearer", "♥ marks"].all(s => rules.contains(s))
+  expect rules.starts_with("╭ How to play") and rules.trim().ends_with("╯")
   almanac = player.press("?")
   expect almanac.contains("jak       tall    ☼7-9   4         5     2·4·2")
   expect almanac.contains("back to the garden") and not almanac.contains("…")

@@ -36,6 +36,13 @@ fn play(program: exec.Command, opening: [Str]) {
   terminal.add("1\r2\r".bytes)
   wait_for(terminal, edit screen, "2 planted")
 
+  // A look goes as far as the last season, and Esc comes back.
+  terminal.add("f".repeat(12).bytes)
+  wait_for(terminal, edit screen, "11 seasons ahead")
+  wait_for(terminal, edit screen, "With no more moves, you'd score")
+  terminal.add("\x1b".bytes)
+  wait_for(terminal, edit screen, "Pepper Needs a Tree")
+
   // The harvest shows along with the next season, until the next key.
   terminal.add("e".bytes)
   wait_for(terminal, edit screen, "You gathered nothing.")
