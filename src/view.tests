@@ -845,6 +845,104 @@ test "whatever is typed, previews come true, rooted trees stay and the lines fit
   }
 }
 
+// The line that a player would write after playing the game out with the move, and without it.
+fn forecast_by_hand(wishes: household.Wishes, before: Game, after: Game) -> Text {
+  (without, ending) = (played_out(before).pantry, played_out(after).pantry)
+  (score, other) = (household.score(wishes, ending), household.score(wishes, without))
+  if after.moves_left == before.moves_left { return "With no more moves, you'd score {score}." }
+
+  var crops = List<Text>()
+  for size in reverse 1..=max(ending.total(), without.total()) {
+    for kind in Species.all {
+      if hope_for(kind, wishes) is none { continue }
+      if ending.of(kind) == without.of(kind) + size { crops.push("+{size} {kind}") }
+      if ending.of(kind) == without.of(kind) - size { crops.push("-{size} {kind}") }
+    }
+  }
+
+  start = if score == other {
+    "You'd still score {score}"
+  } else {
+    "You'd score {score}, not {other}"
+  }
+
+  var line = "{start}."
+  for count in 1..=crops.size {
+    end = if count == crops.size { "." } else { " and others." }
+    longer = "{start}: {crops[..count].join(", ")}{end}"
+    if longer.size <= 78 { line = longer }
+  }
+
+  line
+}
+
+// `present` is the same game with no look. It puts down what it holds and ends seasons, to see
+// whether the look comes true.
+fn expect_true_look(seen: Reading, present: App, ahead: Int, has_notice: Bool) {
+  var twin = Player { state: present, session: ui.Session.new((width, height)) }
+  now = twin.read_after("x")
+  if present.hand is not :empty { twin.state.use_hand() }
+  (moved, is_refused) = (twin.state.game, twin.state.hand is not :empty)
+  twin.state.put_back()
+  for _ in 0..ahead { twin.state.end_season() }
+  later = twin.read_after("x")
+
+  expect seen.lines.all(line => not line.contains("…"))
+  expect seen.garden_and_wishes() == later.garden_and_wishes() and seen.tray() == now.tray()
+  expect seen.caption() == if is_refused { now.caption() } else { later.caption() }
+  expect seen.title() == if ahead == 1 { "1 season ahead" } else { "{ahead} seasons ahead" }
+  for lead in ["Season ", "Harvest +", "Score "] {
+    expect number_after(seen.header(), lead) == number_after(later.header(), lead)
+  }
+
+  expect seen.header().count("●") == present.game.moves_left
+  expect seen.status()
+    == if has_notice {
+      now.status()
+    } else if is_refused {
+      words.refusal(present.obstacle() else panic("Enter was refused"))
+    } else {
+      forecast_by_hand(present.puzzle.wishes, present.game, moved)
+    }
+}
+
+test "whatever is typed, a look comes true, and the game is as if there'd been none" (seed: u32) {
+  set_time_limit(120s)
+  keys = ["1", "2", "3", "1 ", "2 ", "3 ", " ", " ", "h", "ll", "j", "k", "u", "\x1b", "e"]
+  looks = ["f", "f", "ffff", "b"]
+  var rng = random.new(seed), looker = Player.new(garden: seed), ahead = 0
+  var plain = Player { state: looker.state, session: ui.Session.new((width, height)) }
+  while not plain.state.game.is_over() {
+    // The last keys come back to the present and end the season, so that a game is short.
+    var typed = ""
+    for _ in 0..5 {
+      typed.add(
+        if rng.chance(0.3) { looks[rng.below(looks.size)] } else { keys[rng.below(keys.size)] }
+      )
+    }
+
+    for key in "{typed}\x1b\x1be".chars {
+      if key is 'f' | 'b' {
+        furthest = max(11 - plain.state.game.seasons_done, 0)
+        ahead = (ahead + if key == 'f' { 1 } else { -1 }).clamp(0, furthest)
+      } else if ahead > 0 and plain.state.hand is :empty and key is '\x1b' | ' ' | 'e' {
+        ahead = 0
+      } else {
+        _ = plain.press("{key}")
+      }
+
+      (seen, state) = (looker.read_after("{key}"), looker.state)
+      expect state.game == plain.state.game
+      expect state.cursor == plain.state.cursor and state.hand == plain.state.hand
+      if ahead > 0 {
+        expect_true_look(seen, plain.state, ahead, has_notice: state.notice is not none)
+      } else {
+        expect seen.title() == "Pepper Needs a Tree"
+      }
+    }
+  }
+}
+
 const first_garden = puzzle.deal(1)
 
 test "a screen of any size can be drawn" (columns: u8, rows: u8) {
