@@ -906,40 +906,49 @@ fn expect_true_look(seen: Reading, present: App, ahead: Int, has_notice: Bool) {
     }
 }
 
+// Types the keys one at a time. `plain` is the same game, and gets only those that aren't about the
+// look. Both begin and end in the present.
+fn Player.press_and_compare(edit self, edit plain: Player, keys: Str) {
+  var ahead = 0
+  for key in "{keys}\x1b\x1b".chars {
+    if key is 'f' | 'b' {
+      furthest = max(11 - plain.state.game.seasons_done, 0)
+      ahead = (ahead + if key == 'f' { 1 } else { -1 }).clamp(0, furthest)
+    } else if ahead > 0 and plain.state.hand is :empty and key is '\x1b' | ' ' | 'e' {
+      ahead = 0
+    } else {
+      _ = plain.press("{key}")
+    }
+
+    seen = @read_after("{key}")
+    expect @state.game == plain.state.game
+    expect @state.cursor == plain.state.cursor and @state.hand == plain.state.hand
+    if ahead > 0 {
+      expect_true_look(seen, plain.state, ahead, has_notice: @state.notice is not none)
+    } else {
+      expect seen.title() == "Pepper Needs a Tree"
+    }
+  }
+
+  expect @state == plain.state
+}
+
+// Random moves leave a garden nearly bare, so each season's are undone, and the solution's are
+// made.
 test "whatever is typed, a look comes true, and the game is as if there'd been none" (seed: u32) {
   set_time_limit(120s)
-  keys = ["1", "2", "3", "1 ", "2 ", "3 ", " ", " ", "h", "ll", "j", "k", "u", "\x1b", "e"]
-  looks = ["f", "f", "ffff", "b"]
-  var rng = random.new(seed), looker = Player.new(garden: seed), ahead = 0
+  keys = ["1", "2", "3", " ", " ", "h", "hh", "l", "ll", "j", "k", "u", "\x1b", "e", "f", "b"]
+  var rng = random.new(seed), looker = Player.new(garden: seed)
   var plain = Player { state: looker.state, session: ui.Session.new((width, height)) }
-  while not plain.state.game.is_over() {
-    // The last keys come back to the present and end the season, so that a game is short.
-    var typed = ""
-    for _ in 0..5 {
-      typed.add(
-        if rng.chance(0.3) { looks[rng.below(looks.size)] } else { keys[rng.below(keys.size)] }
-      )
-    }
+  for season, moves in copy looker.state.puzzle.solution {
+    var typed = ["1", "2", "3", " "][rng.below(4)] + "f".repeat(rng.between(1, 12 - season))
+    for _ in 0..4 { typed.add(keys[rng.below(keys.size)]) }
+    looker.press_and_compare(edit plain, typed)
 
-    for key in "{typed}\x1b\x1be".chars {
-      if key is 'f' | 'b' {
-        furthest = max(11 - plain.state.game.seasons_done, 0)
-        ahead = (ahead + if key == 'f' { 1 } else { -1 }).clamp(0, furthest)
-      } else if ahead > 0 and plain.state.hand is :empty and key is '\x1b' | ' ' | 'e' {
-        ahead = 0
-      } else {
-        _ = plain.press("{key}")
-      }
-
-      (seen, state) = (looker.read_after("{key}"), looker.state)
-      expect state.game == plain.state.game
-      expect state.cursor == plain.state.cursor and state.hand == plain.state.hand
-      if ahead > 0 {
-        expect_true_look(seen, plain.state, ahead, has_notice: state.notice is not none)
-      } else {
-        expect seen.title() == "Pepper Needs a Tree"
-      }
-    }
+    // An e in the present may have ended the season early.
+    if looker.state.game.seasons_done > season { continue }
+    solution = "uuu{moves.map(keys_for).join("")}\x1be"
+    expect looker.press(solution) == plain.press(solution)
   }
 }
 
