@@ -45,8 +45,14 @@ pub type App {
     @game == old @game and @before_moves == old @before_moves
   }
 
+  // Pointing, taking a seedling, putting a plant back and undo all keep the look.
+  claim every method except [look_further, look_nearer, look_at, back_out, use_hand, end_season] {
+    @seasons_ahead == old @seasons_ahead
+  }
+
 pub fn App.new(take dealt: Puzzle) -> App {
   claim result.puzzle == dealt and result.game == Game.new(dealt.nursery)
+  claim result.seasons_ahead == 0
 
   App { game: Game.new(dealt.nursery), puzzle: dealt }
 }
@@ -71,18 +77,38 @@ fn App.refuse(edit self, reason: game.Refusal) { @notice = :refused(reason) }
 
 pub fn App.put_back(edit self) { (@hand, @notice) = (:empty, none) }
 
+// The look is now this far ahead. The game, its undo, the cursor and the hand are as they were.
+spec fn has_only_looked(before: App, after: App, seasons_ahead: Int) -> Bool {
+  after.seasons_ahead == seasons_ahead
+    and after.game == before.game
+    and after.before_moves == before.before_moves
+    and after.cursor == before.cursor
+    and after.hand == before.hand
+}
+
 // Puts back the plant that's held, or with none, ends the look.
 pub fn App.back_out(edit self) {
+  claim if old @hand is :empty {
+    has_only_looked(old self, self, 0)
+  } else {
+    @hand is :empty and @seasons_ahead == old @seasons_ahead
+  }
+
   if @hand is :empty { @look_at(0) } else { @put_back() }
 }
 
 pub fn App.is_looking_ahead(self) -> Bool { @seasons_ahead > 0 }
 
 pub fn App.look_further(edit self) {
+  spec furthest = max(11 - (old @game).seasons_done, 0)
+  claim has_only_looked(old self, self, min(old @seasons_ahead + 1, furthest))
+
   if @game.seasons_done + @seasons_ahead + 1 < season_count { @look_at(@seasons_ahead + 1) }
 }
 
 pub fn App.look_nearer(edit self) {
+  claim has_only_looked(old self, self, max(old @seasons_ahead - 1, 0))
+
   if @is_looking_ahead() { @look_at(@seasons_ahead - 1) }
 }
 
@@ -132,6 +158,12 @@ pub fn App.use_hand(edit self) {
     @before_moves == old @before_moves + [old @game] and @hand is :empty
   }
 
+  claim if old @hand is :empty and old @seasons_ahead > 0 {
+    has_only_looked(old self, self, 0)
+  } else {
+    @seasons_ahead == old @seasons_ahead
+  }
+
   if @hand is :empty {
     return if @is_looking_ahead() { @look_at(0) } else { @lift() }
   }
@@ -168,13 +200,16 @@ pub fn App.end_season(edit self) {
   // happens.
   claim if old @hand is :empty and old @seasons_ahead == 0 and not (old @game).is_over() {
     @game.seasons_done == old @game.seasons_done + 1
-      and @notice == some(Notice.gathered((old self).shown().preview()))
+      and @game == game.one_season_on(old @game)
+      and @notice == some(Notice.gathered((old self).tried().preview()))
       and every kind: Species {
-        @game.pantry.of(kind) == (old @game).pantry.of(kind) + (old self).shown().preview().of(kind)
+        @game.pantry.of(kind) == (old @game).pantry.of(kind) + (old self).tried().preview().of(kind)
       }
   } else {
     @game == old @game and @before_moves == old @before_moves
   }
+
+  claim @seasons_ahead == if old @hand is :empty { 0 } else { old @seasons_ahead }
 
   if @game.is_over() { return @refuse(:game_over) }
   if @hand is not :empty {
@@ -196,7 +231,14 @@ pub fn App.is_under_way(self) -> Bool { not @game.is_over() and @game != Game.ne
 pub fn App.score(self) -> Int { household.score(@puzzle.wishes, @shown().pantry) }
 
 // Returns the game that the screen shows.
-pub fn App.shown(self) -> Game { @tried().after_waiting(@seasons_ahead) }
+pub fn App.shown(self) -> Game {
+  // `use_hand` gives the tried game, and each `end_season` takes it one step of `waited`.
+  claim result == game.waited(@tried(), @seasons_ahead)
+  claim result.seasons_done == @game.seasons_done + @seasons_ahead
+  claim if @seasons_ahead == 0 { result == @tried() }
+
+  @tried().after_waiting(@seasons_ahead)
+}
 
 // Returns the present game, with a held plant standing at the cursor if it can, so that the player
 // can try a spot before spending a move.
@@ -209,11 +251,29 @@ fn App.tried(self) -> Game {
   tried
 }
 
-pub fn App.forecast(self) -> Forecast { forecast.of(@puzzle.wishes, @game, @tried()) }
+pub fn App.forecast(self) -> Forecast {
+  spec seasons_left = 12 - @game.seasons_done
+  spec ending = game.waited(@tried(), seasons_left).pantry
+  spec without = game.waited(@game, seasons_left).pantry
+  claim result.score == household.score(@puzzle.wishes, ending)
+  claim (result.comparison is none) == (@tried().moves_left == @game.moves_left)
+  claim if result.comparison is some(comparison) {
+    comparison.score_without == household.score(@puzzle.wishes, without)
+      and forecast.lists_changes(comparison.changes, @puzzle.wishes, without, ending)
+  }
+
+  forecast.of(@puzzle.wishes, @game, @tried())
+}
 
 // The crop would end short of its hope with no more moves, and a seedling could still bear in time.
 // A held plant doesn't count, so the answer stays put while the player tries spots.
 pub fn App.is_needed(self, kind: Species) -> Bool {
+  spec total = game.waited(@game, 12 - @game.seasons_done).pantry.of(kind)
+  claim result
+    == (not game.is_too_late(kind, @game.seasons_done) and any wish in @puzzle.wishes {
+      any need in wish.needs { need.crop == kind and total < need.amount }
+    })
+
   not game.is_too_late(kind, @game.seasons_done)
     and household.is_short_of(@puzzle.wishes, kind, @game.final_pantry())
 }

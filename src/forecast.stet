@@ -27,10 +27,45 @@ pub fn of(wishes: Wishes, present: Game, tried: Game) -> Forecast {
   Forecast { score, comparison }
 }
 
+// The list has each wished-for crop whose total differs, with that difference, and nothing else.
+pub spec fn lists_changes(list: [Change], wishes: Wishes, before: Baskets, after: Baskets) -> Bool {
+  every change in list {
+    change.baskets == after.of(change.crop) - before.of(change.crop)
+      and change.baskets != 0
+      and any wish in wishes {
+        any need in wish.needs { need.crop == change.crop }
+      }
+  }
+    and every wish in wishes {
+      every need in wish.needs {
+        after.of(need.crop) == before.of(need.crop)
+          or any change in list { change.crop == need.crop }
+      }
+    }
+}
+
 // The largest comes first. The sort is stable, so crops that tie stay in the almanac's order.
 fn changes(wishes: Wishes, before: Baskets, after: Baskets) -> List<Change> {
-  Species.all
+  claim lists_changes(result, wishes, before, after)
+  claim every at in 1..result.size { result[at - 1].baskets.abs() >= result[at].baskets.abs() }
+
+  crops = Species.all
     .filter(crop => household.is_wished_for(wishes, crop) and after.of(crop) != before.of(crop))
-    .map(crop => Change { crop, baskets: after.of(crop) - before.of(crop) })
-    .sorted_by(change => -change.baskets.abs())
+    .sorted_by(crop => -(after.of(crop) - before.of(crop)).abs())
+  prove every crop: Species { Species.all.has(crop) }
+  prove every crop: Species {
+    crops.has(crop) == (household.is_wished_for(wishes, crop) and after.of(crop) != before.of(crop))
+  }
+
+  prove every wish in wishes {
+    every need in wish.needs { household.is_wished_for(wishes, need.crop) }
+  }
+
+  listed = crops.map(crop => Change { crop, baskets: after.of(crop) - before.of(crop) })
+  prove every at, crop in crops { listed[at].crop == crop }
+  prove every crop in crops {
+    any change in listed { change.crop == crop }
+  }
+
+  listed
 }

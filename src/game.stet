@@ -225,12 +225,35 @@ pub fn Game.end_season(edit self) -> Baskets {
   gathered
 }
 
+// A claim can't call `end_season`, which edits its game, so it calls this.
+pub fn one_season_on(take game: Game) -> Game {
+  if not game.is_over() { _ = game.end_season() }
+  game
+}
+
+// The game after this many seasons have been ended, and nothing else has been done.
+pub spec fn waited(game: Game, seasons: Int) -> Game {
+  if seasons <= 0 { game } else { one_season_on(waited(game, seasons - 1)) }
+}
+
 // Returns the game after this many more seasons with no moves, or at its end if that comes sooner.
 pub fn Game.after_waiting(self, seasons: Size) -> Game {
+  claim result.seasons_done == min(@seasons_done + seasons, 12)
+  claim result == waited(self, result.seasons_done - @seasons_done)
+
   var later = copy self
-  for _ in 0..min(seasons, season_count - @seasons_done) { _ = later.end_season() }
+  for done in 0..min(seasons, season_count - @seasons_done) {
+    invariant later.seasons_done == @seasons_done + done and later == waited(self, done)
+
+    later = one_season_on(later)
+  }
+
   later
 }
 
 // Returns the pantry that the game would end with if no more moves were made.
-pub fn Game.final_pantry(self) -> Baskets { @after_waiting(season_count).pantry }
+pub fn Game.final_pantry(self) -> Baskets {
+  claim result == waited(self, 12 - @seasons_done).pantry
+
+  @after_waiting(season_count).pantry
+}
