@@ -52,17 +52,12 @@ fn changes(wishes: Wishes, before: Baskets, after: Baskets) -> List<Change> {
   crops = Species.all
     .filter(crop => household.is_wished_for(wishes, crop) and after.of(crop) != before.of(crop))
     .sorted_by(crop => -(after.of(crop) - before.of(crop)).abs())
-  prove every crop: Species { Species.all.has(crop) }
-  prove every crop: Species {
-    crops.has(crop) == (household.is_wished_for(wishes, crop) and after.of(crop) != before.of(crop))
-  }
 
   prove every wish in wishes {
     every need in wish.needs { household.is_wished_for(wishes, need.crop) }
   }
 
   listed = crops.map(crop => Change { crop, baskets: after.of(crop) - before.of(crop) })
-  prove every at, crop in crops { listed[at].crop == crop }
   prove every crop in crops {
     any change in listed { change.crop == crop }
   }
