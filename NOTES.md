@@ -6,7 +6,7 @@
 3. Light comes in whole units from the top down. Every crown shades its own plot and both neighbors,
    and nothing gets more light than what's above it.
 4. The harvest that I'm shown is the harvest that I get.
-5. A move costs me one move, and never loses a plant. One that's refused costs nothing.
+5. A move, even a swap, costs me one move, and never loses a plant. One that's refused costs nothing.
 6. The game ends after twelve seasons, and I get full marks just when every hope is met.
 7. Every garden that I'm dealt can be won, and its number always gives me the same garden.
 8. Undo takes back one of this season's moves. It never unroots a tree, takes back a harvest or gives
@@ -17,6 +17,7 @@
 11. What I see ahead, and the score that I'm told, are just what I get if I put down what I hold and
     then only end seasons.
 12. Looking ahead never changes my game.
+13. What I'm shown before a swap is just what I get.
 
 ## Other rules
 - Seasons alternate between Yala, with a sun of 9, and Maha, with 8. Light never falls below 0.
@@ -43,12 +44,24 @@
   that is. The sentence about the next season shows along with it.
 - The household has two wishes to cook and two to share, for eight different crops, always with pepper.
   Each amount is nine tenths, rounded down, of what the built-in planner harvests from the same
-  seedlings.
+  seedlings. The planner never swaps, so each number keeps the hopes that it has always had.
 - A rare garden may be won by luck, and it isn't thrown out for that.
 - A crop earns its share of 10 points, rounded down, and a whole wish 5 more. A surplus earns nothing.
 - n deals a random garden from 1 to 9999, and never the one that's being left.
 - A game isn't saved, so q asks first once play has begun. Ctrl-C leaves at once, with exit code 130.
 - A window that's too small for the garden takes no moves, and the game waits until it's enlarged.
+
+### Swapping
+- A lifted plant that's put down on another plant of its layer changes places with it. That's one move,
+  even if the two are just alike, and one u takes it all back. A look treats it as the move being tried.
+- Each of the two travels as in any transplant, so both tall saplings take their vines along, and either
+  vine may be cut back.
+- A rooted tree can't be swapped, by rule 2. Over one, a lifted sapling has a red cursor and "That tree
+  has rooted, and can't be moved." The vine on a rooted tree can be swapped.
+- Over a plant that it can swap with, the cursor is green, the screen shows the two swapped, and the
+  line under the tray is "Enter swaps it with the pepper, as shown, and Esc puts it back."
+- A seedling from the tray never swaps, so a taken spot refuses it. A lifted plant goes back on its own
+  spot for free.
 
 ### Looking ahead
 - f looks one season further, as far as season 12, and b one nearer, as far as the present. Either
