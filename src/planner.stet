@@ -7,12 +7,15 @@ import ./species { Layer, Species }
 // The moves of each season, in order.
 pub type Plan = [List<Move>; season_count]
 
+// A transplant only goes to a free spot. Swaps would change the planner's harvest, and with it the
+// hopes of gardens that players already know by their numbers.
 fn candidates(state: Game) -> List<Move> {
   var moves = List<Move>()
   for to in 0..plot_count {
     for chosen in 0..tray_size { moves.push(:plant(chosen, to)) }
     for plot in 0..plot_count {
       for layer in Layer.all {
+        if state.garden.get(Spot { plot: to, layer }) is not none { continue }
         from = Spot { plot, layer }
         if state.garden.refusal_to_lift(from) is none { moves.push(:transplant(from, to)) }
       }

@@ -12,3 +12,11 @@ test "a plan that breaks a rule has no outcome" {
   moves[5].push(:plant(0, 0))
   expect outcome([[:pepper, :chili, :jak]; season_count], moves) is none
 }
+
+test "the planner weighs no transplant to a spot that's taken" {
+  var state = Game.new([[:areca, :jak, :chili]; season_count])
+  state.play(:plant(0, 0))
+  state.play(:plant(1, 1))
+  targets = candidates(state).filter_map(move => if move is :transplant(_, to) { to } else { none })
+  expect targets == [2, 2, 3, 3, 4, 4, 5, 5, 6, 6]
+}
