@@ -16,6 +16,15 @@ test "a season has three moves, and each seedling is planted once" {
   expect game.moves_left == 3 and game.tray == [some(Species.areca), :pepper, :chili]
 }
 
+test "a swap takes one move, even of two plants that are just alike" {
+  var game = game_of([:chili, :chili, :areca])
+  game.play(:plant(0, 0))
+  game.play(:plant(1, 1))
+  before = game.garden
+  game.play(:transplant(Spot { plot: 0, layer: :ground }, 1))
+  expect game.garden == before and game.moves_left == 0
+}
+
 test "pepper on an areca palm, through a whole game" {
   var game = game_of([:areca, :pepper, :chili]), peppers = List<Size>()
   game.play(:plant(0, 0))
@@ -52,6 +61,10 @@ fn Model.find(self, plot: Int, layer: Layer) -> Size? {
 
 fn Model.has_room(self, plot: Int, layer: Layer) -> Bool {
   @find(plot, layer) is none and (layer != :vine or @find(plot, :tall) is not none)
+}
+
+fn Model.has_rooted(self, plot: Int, layer: Layer) -> Bool {
+  layer is :tall | :middle and @find(plot, layer) is some(at) and @plants[at].age >= 2
 }
 
 fn Model.light_on(self, plant: ModelPlant) -> Int {
@@ -104,11 +117,19 @@ fn Model.play(edit self, move: Move, seedlings: [Species]) -> Bool {
       @used.push(chosen)
     }
     :transplant(from, to) => {
-      at = @find(from.plot, from.layer) else return false
-      if from.layer is :tall | :middle and @plants[at].age >= 2 { return false }
-      if not @has_room(to, from.layer) { return false }
-      if from.layer is :tall and @find(from.plot, :vine) is some(vine) { @plants[vine].plot = to }
-      @plants[at].plot = to
+      if @find(from.plot, from.layer) is none or to == from.plot { return false }
+      if @has_rooted(from.plot, from.layer) or @has_rooted(to, from.layer) { return false }
+      if from.layer is :vine and @find(to, :tall) is none { return false }
+      for edit plant in @plants {
+        layer = plant.kind.layer
+        if layer != from.layer and (from.layer, layer) is not (:tall, :vine) { continue }
+        if plant.plot == from.plot {
+          plant.plot = to
+        } else if plant.plot == to {
+          plant.plot = from.plot
+        }
+      }
+
       @trim_vines()
     }
   }

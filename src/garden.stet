@@ -124,8 +124,8 @@ pub spec fn has_transplanted(before: Garden, after: Garden, from: Spot, to: Plot
     }
 }
 
-// Moves a plant to the same layer of another plot. A tall sapling takes its vine along, and a vine
-// that's moved to a shorter tree is cut back to fit.
+// Moves a plant to the same layer of another plot, and swaps it with any plant that's there. A tall
+// sapling takes its vine along, and a vine that's moved to a shorter tree is cut back to fit.
 pub fn Garden.transplant(edit self, from: Spot, to: PlotIndex) {
   claim succeeds
     == ((old self).get(from) is some(plant)
@@ -135,14 +135,19 @@ pub fn Garden.transplant(edit self, from: Spot, to: PlotIndex) {
   claim if succeeds { has_transplanted(old self, self, from, to) }
 
   if @refusal_to_lift(from) is some(reason) { fail reason }
-  if @refusal_to_fill(Spot { plot: to, layer: from.layer }) is some(reason) { fail reason }
+
+  // The other plant of a swap is dug up too, so it mustn't have rooted.
+  onto = Spot { plot: to, layer: from.layer }
+  is_swap = onto != from and @get(onto) is not none
+  refusal = if is_swap { @refusal_to_lift(onto) } else { @refusal_to_fill(onto) }
+  if refusal is some(reason) { fail reason }
 
   var source = copy @row[from.plot], target = copy @row[to]
-  target.set(from.layer, source.get(from.layer))
-  source.set(from.layer, none)
+  target.set(from.layer, @get(from))
+  source.set(from.layer, @get(onto))
   if from.layer is :tall { swap(edit source.vine, edit target.vine) }
 
-  @row[from.plot] = source
+  @row[from.plot] = with_vine_cut_back(source)
   @row[to] = with_vine_cut_back(target)
 }
 

@@ -61,6 +61,58 @@ test "a transplant needs a plant, and another plot" {
   expect garden.transplant(Spot { plot: 3, layer: :ground }, 3) fails :taken
 }
 
+test "two plants of any layer change places, and keep their ages and heights" {
+  (one, other) = each(
+    (Species.areca, Species.jak),
+    (:pepper, :betel),
+    (:coffee, :cacao),
+    (:chili, :ginger),
+    (:chili, :chili),
+  )
+  (older, younger) = (Plant { kind: one, height: 2, age: 1 }, Plant { kind: other })
+  support = Plant { kind: :clove, height: 4, age: 5 }
+  rest: List<(PlotIndex, Plant)> = if one.layer is :tall {
+    []
+  } else {
+    [(1, support), (5, support)]
+  }
+
+  var garden = garden_with(rest + [(1, older), (5, younger)])
+  (from, to) = each((1, 5), (5, 1))
+  garden.transplant(Spot { plot: from, layer: one.layer }, to)
+  expect garden == garden_with(rest + [(5, older), (1, younger)])
+}
+
+test "two saplings swap with their vines, and leave the rest" {
+  (areca, pepper) = (Plant { kind: :areca, height: 2, age: 1 }, Plant { kind: :pepper, height: 2 })
+  (jak, betel, herb) = (Plant { kind: :jak }, Plant { kind: :betel }, Plant { kind: :ginger })
+  var garden = garden_with([(0, areca), (0, pepper), (0, herb), (4, jak), (4, betel)])
+  garden.transplant(Spot { plot: 0, layer: :tall }, 4)
+  expect garden == garden_with([(4, areca), (4, pepper), (0, herb), (0, jak), (0, betel)])
+}
+
+test "a swap cuts back the vine that lands on the shorter tree, whichever was lifted" {
+  var garden = garden_with([
+    (0, Plant { kind: :coconut, height: 6, age: 6 }),
+    (0, Plant { kind: :pepper, height: 6, age: 6 }),
+    (1, Plant { kind: :clove, height: 3, age: 2 }),
+    (1, Plant { kind: :betel, height: 2, age: 1 }),
+  ])
+  from = each(0, 1)
+  garden.transplant(Spot { plot: from, layer: :vine }, 1 - from)
+  expect garden.row[0].vine == Plant { kind: :betel, height: 2, age: 1 }
+  expect garden.row[1].vine == Plant { kind: :pepper, height: 3, age: 6 }
+}
+
+test "a rooted tree can't be swapped, from either side" {
+  kind = each(Species.clove, :coffee)
+  before = garden_with([(0, Plant { kind, age: 2 }), (1, Plant { kind, age: 1 })])
+  var garden = copy before
+  from = each(0, 1)
+  expect garden.transplant(Spot { plot: from, layer: kind.layer }, 1 - from) fails :rooted
+  expect garden == before
+}
+
 test "a plant grows one step a season up to its top, unless it's stalled" {
   var garden = Garden.new()
   garden.plant(:cinnamon, 0)
