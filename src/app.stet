@@ -285,6 +285,12 @@ pub fn App.obstacle(self) -> game.Refusal? {
   none
 }
 
+// Returns the plant that the held one would swap with, if it were put down now.
+pub fn App.swap_partner(self) -> Plant? {
+  if @pending_move() is none or @obstacle() is not none { return none }
+  @game.garden.get(@cursor)
+}
+
 // Returns the plant that the player is holding or pointing at.
 pub fn App.plant_in_focus(self) -> Plant? {
   if @obstacle() is none { return @shown().garden.get(@cursor) }

@@ -200,9 +200,7 @@ fn status_line(state: App) {
   } else if state.is_looking_ahead() {
     ui.label(words.forecast_line(state.forecast()), style: Style { color: :magenta, bold: true })
   } else if state.hand is not :empty {
-    ui.label("This is how it would be. Enter puts it here, and Esc puts it back.", style: Style {
-      color: :green,
-    })
+    ui.label(words.offer(state.swap_partner()), style: Style { color: :green })
   } else if not state.is_under_way() {
     ui.label("Pepper needs a tree. Press 1 to take one, or ? to read how to play.", style: Style {
       color: :green,

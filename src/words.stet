@@ -58,6 +58,15 @@ pub fn notice(what: Notice) -> Text {
   }
 }
 
+// Tells what Enter would do with the held plant.
+pub fn offer(swap_partner: Plant?) -> Text {
+  if swap_partner is some(other) {
+    "Enter swaps it with the {other.kind}, as shown, and Esc puts it back."
+  } else {
+    "This is how it would be. Enter puts it here, and Esc puts it back."
+  }
+}
+
 pub fn outlook(now: Game) -> Text {
   next = now.seasons_done + 1
   if next >= season_count { return "This is the last season." }
