@@ -7,9 +7,9 @@ import ./words
 
 const rules = """
   Grow what the household wishes for, in twelve seasons. Each brings three
-  seedlings and three moves. Planting takes a move, and so does transplanting.
-  Hold a plant over a plot to see what would change, before you put it down.
+  seedlings and three moves. Hold a plant over a plot to preview its move.
 
+  MOVES    Plant, transplant, or swap by putting a lifted plant on another.
   LIGHT    The sun gives ☼9 in Yala and ☼8 in Maha. Each tree's crown takes
            light from the layers below it, in its own plot and the two beside
            it. A tall tree also shades a shorter one next door.
@@ -20,7 +20,7 @@ const rules = """
            In light that it likes, it bears one basket less than its height.
   ROOTS    A tree marked * can still be moved. After two seasons it's rooted,
            so think of the shade that it will cast when it's grown.
-  HARVEST  Each +N is just what you'll gather when you end the season.
+  HARVEST  e ends the season. Each +N is just what you'll gather then.
   SCORE    Each crop that's wished for earns up to 10 points, and each whole
            wish 5 more. Every garden can be played to 100.
            ♥ marks a seedling whose crop would end short with no more moves.

@@ -554,6 +554,7 @@ test "? turns between the rules and the almanac, which both fit the screen" {
     and rules.contains("back to the garden")
     and not rules.contains("…")
   expect ["f looks a season further", "b looks one nearer", "♥ marks"].all(s => rules.contains(s))
+  expect rules.contains("swap by putting a lifted plant") and rules.contains("e ends the season.")
   expect rules.starts_with("╭ How to play") and rules.trim().ends_with("╯")
   almanac = player.press("?")
   expect almanac.contains("jak       tall    ☼7-9   4         5     2·4·2")
