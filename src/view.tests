@@ -275,7 +275,7 @@ fn Player.press_and_check(edit self, keys: Str, screen: Str) -> Text {
     (after, seen) = (@state.game, reading.of(now))
     expect_true_screen(seen, @state)
 
-    if key == ' ' and promised.status().starts_with("This is how it would be.") {
+    if key == ' ' and promised.status().ends_with("and Esc puts it back.") {
       expect @state.hand is :empty and seen.garden_and_wishes() == promised.garden_and_wishes()
     }
 
@@ -1077,6 +1077,73 @@ test "whatever is typed, a look comes true, and the game is as if there'd been n
     solution = "uuu{moves.map(keys_for).join("")}\x1be"
     expect looker.press(solution) == plain.press(solution)
   }
+}
+
+// Returns the kind and age of every plant, wherever it stands.
+fn census(now: Game) -> List<(Int, Size)> {
+  found = now.garden.row.flat_map(plot => Layer.all.filter_map(layer => plot.get(layer)))
+  found.map(plant => (Int(plant.kind), plant.age)).sorted()
+}
+
+fn swappable_pairs(planted: Garden) -> List<(Spot, Spot)> {
+  var pairs = List<(Spot, Spot)>()
+  for layer in Layer.all {
+    spots = List.filled_by(plot_count, plot => Spot { plot, layer })
+    movable = spots.filter(spot => planted.refusal_to_lift(spot) is none)
+    for from in movable {
+      for onto in movable {
+        if onto != from { pairs.push((from, onto)) }
+      }
+    }
+  }
+
+  pairs
+}
+
+// Tries the swap of two spots, looks this far ahead, and then makes it and undoes it.
+fn Player.swap_and_check(edit self, from: Spot, onto: Spot, ahead: Int) {
+  before = @state.game
+  other = before.garden.get(onto) else panic("a swap needs two plants")
+  held = @press(keys_to_carry(from.layer, from.plot + 1, onto.plot + 1))
+  expect reading.of(held).status()
+    == "Enter swaps it with the {other.kind}, as shown, and Esc puts it back."
+  expect reading.cursor_color(@frame_after("")) == :green
+
+  if ahead > 0 {
+    present = @state
+    expect_true_look(@read_after("f".repeat(ahead)), present, ahead, has_notice: false)
+    expect @press("b".repeat(ahead)) == held
+  }
+
+  _ = @press_and_check(" ", held)
+  after = @state.game
+  expect after.moves_left == before.moves_left - 1 and census(after) == census(before)
+  _ = @press("u")
+  expect @state.game == before
+
+  // It makes no difference which of the two is lifted.
+  _ = @press(keys_for(:transplant(onto, from.plot)))
+  expect @state.game == after
+  _ = @press("u")
+}
+
+// Random keys seldom find two plants to swap, so this picks them from the solution's gardens.
+test "any swap is just as it was shown, costs one move, loses no plant and is undone" (seed: u32) {
+  set_time_limit(120s)
+  var rng = random.new(seed), player = Player.new(garden: seed)
+  for season, moves in copy player.state.puzzle.solution {
+    // This leaves a move for the swap.
+    first = moves.first_items(2)
+    _ = player.press(first.map(keys_for).join(""))
+
+    if rng.choice(swappable_pairs(player.state.game.garden)) is some((from, onto)) {
+      player.swap_and_check(from, onto, ahead: rng.below(12 - season))
+    }
+
+    _ = player.press(moves[first.size..].map(keys_for).join("") + "e")
+  }
+
+  expect player.state.score() == 100
 }
 
 const first_garden = puzzle.deal(1)
