@@ -137,10 +137,8 @@ spec fn has_put_down(state: App, after: Game) -> Bool {
       if before.tray[chosen] is some(kind)
         and garden.has_room(before.garden.row[plot], kind.layer) =>
           garden.has_planted(before.garden, after.garden, kind, plot)
-    :lifted(from)
-      if before.garden.refusal_to_lift(from) is none
-        and garden.has_room(before.garden.row[plot], from.layer) =>
-          garden.has_transplanted(before.garden, after.garden, from, plot)
+    :lifted(from) if garden.can_transplant(before.garden.row, from, plot) =>
+      garden.has_transplanted(before.garden, after.garden, from, plot)
     else => after == before
   }
 }

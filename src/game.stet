@@ -117,8 +117,7 @@ spec fn is_allowed(game: Game, move: Move) -> Bool {
   match move {
     :plant(chosen, plot) =>
       game.tray[chosen] is some(kind) and garden.has_room(game.garden.row[plot], kind.layer)
-    :transplant(from, to) =>
-      game.garden.refusal_to_lift(from) is none and garden.has_room(game.garden.row[to], from.layer)
+    :transplant(from, to) => garden.can_transplant(game.garden.row, from, to)
   }
 }
 
@@ -162,8 +161,8 @@ pub fn Game.play(edit self, move: Move) {
     if (old @garden).get(spot) is some(plant) {
       @garden.get(spot) == some(plant)
         or (move is :transplant(from, to)
-          and from.plot == spot.plot
-          and @garden.row[to].get(spot.layer)?.kind == plant.kind)
+          and ((spot.plot == from.plot and @garden.row[to].get(spot.layer)?.kind == plant.kind)
+            or (spot.plot == to and @garden.row[from.plot].get(spot.layer)?.kind == plant.kind)))
     }
   }
 

@@ -107,15 +107,20 @@ spec fn is_carried(lifted: Layer, layer: Layer) -> Bool {
   layer == lifted or (lifted == :tall and layer == :vine)
 }
 
-// What's carried arrives, and everything else stays as it was.
+// Whatever one plot had in this layer now stands in the other, with its age and its height.
+spec fn has_arrived(source: Plot, target: Plot, layer: Layer) -> Bool {
+  carried = source.get(layer)
+  is_same_plant(carried, target.get(layer))
+    and (carried is not some(plant) or stands_at(target, layer, plant.height))
+}
+
+// The two plots trade what's carried, which for one of them may be nothing. Everything else stays
+// as it was.
 pub spec fn has_transplanted(before: Garden, after: Garden, from: Spot, to: PlotIndex) -> Bool {
   every layer: Layer {
     if is_carried(from.layer, layer) {
-      carried = before.row[from.plot].get(layer)
-      is_same_plant(carried, after.row[to].get(layer))
-        and (carried is not some(plant) or stands_at(after.row[to], layer, plant.height))
-        and after.row[from.plot].get(layer) is none
-        and before.row[to].get(layer) is none
+      has_arrived(before.row[from.plot], after.row[to], layer)
+        and has_arrived(before.row[to], after.row[from.plot], layer)
     }
   }
     and every spot: Spot {
@@ -124,15 +129,30 @@ pub spec fn has_transplanted(before: Garden, after: Garden, from: Spot, to: Plot
     }
 }
 
+spec fn is_movable(plot: Plot, layer: Layer) -> Bool {
+  plot.get(layer) is some(plant) and (layer is :vine | :ground or plant.age < 2)
+}
+
+// The plant can be dug up, and another plot has room for it, or a plant that can be dug up too.
+pub spec fn can_transplant(row: Row, from: Spot, to: PlotIndex) -> Bool {
+  to != from.plot
+    and is_movable(row[from.plot], from.layer)
+    and (has_room(row[to], from.layer) or is_movable(row[to], from.layer))
+}
+
+spec fn count_of(row: Row, kind: Species) -> Int {
+  row.count(plot => plot.get(kind.layer)?.kind == kind)
+}
+
 // Moves a plant to the same layer of another plot, and swaps it with any plant that's there. A tall
 // sapling takes its vine along, and a vine that's moved to a shorter tree is cut back to fit.
 pub fn Garden.transplant(edit self, from: Spot, to: PlotIndex) {
-  claim succeeds
-    == ((old self).get(from) is some(plant)
-      and (from.layer is :vine | :ground or plant.age < 2)
-      and has_room((old @row)[to], from.layer))
+  claim succeeds == can_transplant(old @row, from, to)
   claim if fails { @row == old @row }
   claim if succeeds { has_transplanted(old self, self, from, to) }
+
+  // No plant is lost or doubled, even when the two that swap are of one kind.
+  claim every kind: Species { count_of(@row, kind) == count_of(old @row, kind) }
 
   if @refusal_to_lift(from) is some(reason) { fail reason }
 
