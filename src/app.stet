@@ -285,8 +285,15 @@ pub fn App.obstacle(self) -> game.Refusal? {
 
 // Returns the plant that the held one would swap with, if it were put down now.
 pub fn App.swap_partner(self) -> Plant? {
-  if @pending_move() is none or @obstacle() is not none { return none }
-  @game.garden.get(@cursor)
+  // It's whatever the move would leave in the lifted plant's spot.
+  claim if @hand is :lifted(from) and @tried().moves_left < @game.moves_left {
+    result?.kind == @tried().garden.get(from)?.kind
+  } else {
+    result is none
+  }
+
+  some(:transplant(from, to)) = @pending_move() else return none
+  if @obstacle() is none { @game.garden.row[to].get(from.layer) } else { none }
 }
 
 // Returns the plant that the player is holding or pointing at.
