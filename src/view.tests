@@ -447,6 +447,22 @@ test "q asks before it throws a game away" {
   expect player.session.has_quit()
 }
 
+test "n in the leaving dialog means no, and keeps what's held, the look and undo" {
+  var player = Player.new(garden: 4)
+  player.plant(:coconut, 4)
+  player.plant(:pepper, 4)
+  _ = player.press("eeeee")
+  player.plant(:gotukola, 4)
+  cacao = player.state.game.tray.find(:cacao) else panic("season 6 brings cacao")
+  seen = player.read_after("{cacao + 1}f")
+  expect seen.title() == "1 season ahead" and seen.header().contains("Season 7 of 12  Moves ●●○")
+  expect seen.status() == "You'd score 8, not 7: +4 gotukola."
+
+  expect player.press("q").contains("Leave this garden?")
+  expect player.read_after("n") == seen
+  expect player.read_after("u").header().contains("Moves ●●●")
+}
+
 test "the leaving dialog can replay the garden, or deal another" {
   var player = Player.new()
   first = player.press("")
