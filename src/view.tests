@@ -1162,6 +1162,37 @@ test "any swap is just as it was shown, costs one move, loses no plant and is un
   expect player.state.score() == 100
 }
 
+// A game that's under way, at any season, often with a plant held, a look and moves to undo.
+fn Player.in_mid_game(seed: u32) -> Player {
+  keys = ["1", "2", "3", " ", "h", "ll", "j", "k", "f", "ff"]
+  var rng = random.new(seed), player = Player.new(garden: seed)
+  for moves in copy player.state.puzzle.solution[..rng.between(1, 11)] {
+    _ = player.press(moves.map(keys_for).join("") + "e")
+  }
+
+  for _ in 0..8 { _ = player.press(keys[rng.below(keys.size)]) }
+  player
+}
+
+test "in the leaving dialog, no gives any game back, and only q, r and g give it up" (seed: u32) {
+  set_time_limit(120s)
+  var player = Player.in_mid_game(seed)
+  (screen, before) = (player.press(""), player.state)
+  for no in ["n", "\x1b"] {
+    expect player.press("q").contains("Leave this garden?")
+    expect player.press(no) == screen and player.state == before
+  }
+
+  (dialog, asking) = (player.press("q"), player.state)
+  printable = List.filled_by(95, at => "{Char(u8(32 + at))}")
+  for key in printable + ["\r", "\t", left, right, up, down] {
+    if key is "n" | "q" | "r" | "g" { continue }
+    expect player.press(key) == dialog and player.state == asking
+  }
+
+  expect not player.session.has_quit()
+}
+
 const first_garden = puzzle.deal(1)
 
 test "a screen of any size can be drawn" (columns: u8, rows: u8) {
