@@ -18,6 +18,8 @@
     then only end seasons.
 12. Looking ahead never changes my game.
 13. What I'm shown before a swap is just what I get.
+14. Saying no to "Leave this garden?" gives me back my game just as it was, with what I hold, my look
+    ahead and my undo.
 
 ## Other rules
 - Seasons alternate between Yala, with a sun of 9, and Maha, with 8. Light never falls below 0.
@@ -47,7 +49,8 @@
   seedlings. The planner never swaps, so each number keeps the hopes that it has always had.
 - A rare garden may be won by luck, and it isn't thrown out for that.
 - A crop earns its share of 10 points, rounded down, and a whole wish 5 more. A surplus earns nothing.
-- n deals a random garden from 1 to 9999, and never the one that's being left.
+- g deals a random garden from 1 to 9999, and never the one that's being left. Like r, it works only
+  in "Leave this garden?" and on the results screen. n only ever means no, in that dialog.
 - A game isn't saved, so q asks first once play has begun. Ctrl-C leaves at once, with exit code 130.
 - A window that's too small for the garden takes no moves, and the game waits until it's enlarged.
 

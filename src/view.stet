@@ -103,16 +103,16 @@ fn results(edit state: App) {
   })
 
   wishes(state, state.game)
-  key_line([("r", "replay this garden"), ("n", "new garden"), ("q", "quit")])
+  key_line([("r", "replay this garden"), ("g", "new garden"), ("q", "quit")])
   start_over_keys(edit state)
 }
 
 fn leaving_dialog(edit state: App) {
   ui.dialog("leave", "Leave this garden?", width: :fixed(60), () => {
     ui.text(" A game isn't saved.")
-    key_line([("q", "quit"), ("r", "replay it"), ("n", "new garden"), ("Esc", "keep playing")])
+    key_line([("q", "quit"), ("r", "replay it"), ("g", "new garden"), ("n/Esc", "keep playing")])
     if ui.is_pressed(:char('q')) { ui.quit() }
-    if ui.is_pressed(:escape) { state.popup = none }
+    if ui.is_pressed(:char('n')) or ui.is_pressed(:escape) { state.popup = none }
     start_over_keys(edit state)
   })
 }
@@ -129,7 +129,7 @@ fn help_dialog(edit state: App, title: Str, other: (Str, Popup), page: fn()) {
 
 fn start_over_keys(edit state: App) {
   if ui.is_pressed(:char('r')) { state = App.new(state.puzzle) }
-  if ui.is_pressed(:char('n')) { state = App.new(puzzle.deal_another(state.puzzle)) }
+  if ui.is_pressed(:char('g')) { state = App.new(puzzle.deal_another(state.puzzle)) }
 }
 
 fn key_line(keys: [(Str, Str)]) {

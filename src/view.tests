@@ -426,16 +426,16 @@ test "a garden's solution, typed in, wins it" {
   expect player.session.has_quit()
 }
 
-test "after the last season, r replays the garden and n deals one" {
+test "after the last season, r replays the garden and g deals one" {
   var player = Player.new()
   first = player.press("")
   ending = player.press("e".repeat(12))
   expect ending.contains("You scored 0 out of 100.") and ending.contains("gave nothing.")
-  expect player.press("e1 u") == ending
+  expect player.press("e1 un") == ending
   expect player.press("r") == first
 
   Random.below.answer_next(41)
-  expect player.press("e".repeat(12) + "n").contains("#42")
+  expect player.press("e".repeat(12) + "g").contains("#42")
 }
 
 test "q asks before it throws a game away" {
@@ -466,30 +466,40 @@ test "n in the leaving dialog means no, and keeps what's held, the look and undo
 test "the leaving dialog can replay the garden, or deal another" {
   var player = Player.new()
   first = player.press("")
-  expect player.press("1\req").contains("q quit  r replay it  n new garden  Esc keep playing")
+  expect player.press("1\req").contains("q quit  r replay it  g new garden  n/Esc keep playing")
   expect player.press("r") == first
   expect player.press("u").contains("No move has been made")
 
   Random.below.answer_next(41)
-  _ = player.press("1\reqn")
+  _ = player.press("1\reqg")
   expect player.state == App.new(puzzle.deal(42))
 }
 
-test "n doesn't deal garden 7 again when the draw gives 7, and r does" {
+test "g doesn't deal garden 7 again when the draw gives 7, and r does" {
   var player = Player.new(garden: 7)
   first = player.press("")
   leave = each("e".repeat(12), "1\rq")
   expect player.press("{leave}r") == first
 
   Random.below.answer_next(6)
-  _ = player.press("{leave}n")
+  _ = player.press("{leave}g")
   expect player.state.puzzle.number != 7 and not player.state.is_under_way()
 }
 
-test "r and n do nothing in the middle of a game" {
+test "r, g and n do nothing in the middle of a game" {
   var player = Player.new()
   screen = player.press("1\re{left}")
-  expect player.press("rn") == screen
+  expect player.press("rgn") == screen
+}
+
+test "g leaves garden 4 only once q has asked" {
+  var player = Player.new(garden: 4)
+  player.plant(:coconut, 4)
+  screen = player.press("eg")
+  expect screen.contains("Season 2 of 12") and number_after(screen, "#") == 4
+
+  number = number_after(player.press("qg"), "#")
+  expect 1 <= number <= 9999 and number != 4 and player.state == App.new(puzzle.deal(number))
 }
 
 test "a window that has become too small takes no moves, and q still asks first" {
@@ -557,7 +567,7 @@ test "the whole of the last screen" {
     " cook  Black pepper curry   pepper   ■■■■·· 22/29     turmeric ······ 0/12",
     " share Betel for the elders areca    ■■···· 18/52     betel    ······ 0/50",
     " share Love cake next door  cinnamon ······ 0/14      cardamom ······ 0/14",
-    " r replay this garden  n new garden  q quit",
+    " r replay this garden  g new garden  q quit",
   ]
 }
 
@@ -805,7 +815,7 @@ test "a dialog keeps the look, and takes no f or b" {
 test "a replayed or new garden starts in the present" {
   var player = Player.new()
   Random.below.answer_next(41)
-  seen = player.read_after("1\rffq" + each("r", "n"))
+  seen = player.read_after("1\rffq" + each("r", "g"))
   expect seen.title() == "Pepper Needs a Tree" and seen.header().contains("Season 1 of 12")
 }
 
