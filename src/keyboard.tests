@@ -40,3 +40,43 @@ test "Alt-e leaves the coconut held, but Esc and then e end the season" with sce
     expect bare.contains("Season 2 of 12") and not bare.contains("coconut*")
   })
 }
+
+// Alt with each ASCII key, Esc and the Ctrl keys among them, and with some longer ones. A terminal
+// sends Alt and an arrow in either of two ways.
+fn alt_keys() -> List<Text> {
+  var keys = List.filled_by(128, code => alt("{Char(u8(code))}"))
+  for arrow in ["A", "B", "C", "D"] { keys.extend([alt("{esc}[{arrow}"), "{esc}[1;3{arrow}"]) }
+  keypad_enter = "{esc}OM"
+  keys + [alt(keypad_enter), alt("é")]
+}
+
+// The keys that reach each kind of screen. Most plant the coconut first, so that there's a game to
+// lose and a move to undo.
+table Screen | keys: Str      | shows: Str {
+  untouched  | ""             | "Pepper needs a tree."
+  planted    | "1\r"          | "Moves ●●○"
+  holding    | "1\r2"         | "Enter puts it here"
+  looking    | "1\rff"        | "2 seasons ahead"
+  refused    | "1\r1"         | "already planted"
+  harvested  | "1\re"         | "You gathered"
+  rules      | "1\r?"         | "How to play"
+  almanac    | "1\r??"        | "Almanac"
+  leaving    | "1\rq"         | "Leave this garden?"
+  results    | "eeeeeeeeeeee" | "g new garden"
+}
+
+test "on every screen, any key with Alt is like a key that isn't used" with scenarios {
+  set_time_limit(120s)
+  screen = each(Screen.all)
+  scenarios.run(main.main, autostart: false, () => {
+    var window = Window.new(), twin = Window.new()
+    expect window.press([screen.keys]).contains(screen.shows)
+    expected = twin.press([screen.keys, "x"])
+    for key in alt_keys() {
+      expect (key, window.press([key]), window.program.exit_code()) == (key, expected, none)
+    }
+
+    // These bring out what the screen didn't show: the garden behind a dialog, and undo.
+    for key in [esc, "u"] { expect window.press([key]) == twin.press([key]) }
+  })
+}
