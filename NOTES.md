@@ -20,6 +20,7 @@
 13. What I'm shown before a swap is just what I get.
 14. Saying no to "Leave this garden?" gives me back my game just as it was, with what I hold, my look
     ahead and my undo.
+15. A key pressed with Alt never changes my game or leaves it.
 
 ## Other rules
 - Seasons alternate between Yala, with a sun of 9, and Maha, with 8. Light never falls below 0.
@@ -52,6 +53,8 @@
 - g deals a random garden from 1 to 9999, and never the one that's being left. Like r, it works only
   in "Leave this garden?" and on the results screen. n only ever means no, in that dialog.
 - A game isn't saved, so q asks first once play has begun. Ctrl-C leaves at once, with exit code 130.
+- Alt-Esc and Ctrl-Alt-C are Alt keys like any other, so they do nothing. Two Escs count as Alt-Esc only
+  if they arrive together, as a terminal sends it. Like any unused key, an Alt key clears the harvest line.
 - A window that's too small for the garden takes no moves, and the game waits until it's enlarged.
 
 ### Swapping

@@ -3,8 +3,6 @@ import extra/tui
 import server/scenarios { HostProcess, start_command }
 import ./main
 
-const esc = "\x1b"
-
 // A terminal that's running garden 4.
 type Window { program: HostProcess, pane: tui.Pane, bytes_shown: Size = 0 }
 
@@ -79,4 +77,44 @@ test "on every screen, any key with Alt is like a key that isn't used" with scen
     // These bring out what the screen didn't show: the garden behind a dialog, and undo.
     for key in [esc, "u"] { expect window.press([key]) == twin.press([key]) }
   })
+}
+
+test "Alt-q doesn't quit a window that's too small" with scenarios {
+  scenarios.run(main.main, autostart: false, () => {
+    var window = Window.new()
+    window.program.resize(60, 20)
+    expect window.press([alt("q")]).contains("needs a window")
+      and window.program.exit_code() is none
+  })
+}
+
+test "Esc and e are Alt-e up to a twentieth of a second apart, and two keys after" with scenarios {
+  (gap, shows) = each((40ms, "Enter puts it here"), (60ms, "Season 2 of 12"))
+  scenarios.run(main.main, autostart: false, () => {
+    var window = Window.new()
+    _ = window.press(["1"])
+    _ = window.press([esc], pause: gap)
+    expect window.press(["e"]).contains(shows)
+  })
+}
+
+test "Esc, the arrows and Ctrl-C still act, even right after an Alt key" with scenarios {
+  scenarios.run(main.main, autostart: false, () => {
+    var window = Window.new()
+    bare = window.press([])
+    expect window.press(["1", alt("e") + esc]) == bare
+    expect window.press([alt("e") + "{esc}[B"]).contains("Room for a vine")
+    window.program.type_text(alt("e") + "\x03")
+    expect window.program.wait_for_exit(1s) == 130
+  })
+}
+
+fn passed_on(typed: Str) -> Text { with_alt_escape_renamed(copy typed.bytes).utf8_lossy() }
+
+test passed_on {
+  "1\x1b"            => "1\x1b"
+  "1\x1b\x1b"        => "1\x1bx"
+  "\x1b\x1b\x1b\x1b" => "\x1bx"
+  "\x1b\x1b[A"       => "\x1b\x1b[A"
+  "\x1b\x1be"        => "\x1b\x1be"
 }

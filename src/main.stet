@@ -7,6 +7,7 @@ import screen_io { ScreenIo }
 import terminal
 import extra/term_ui as ui
 import ./app { App }
+import ./keyboard
 import ./puzzle
 import ./view
 
@@ -20,15 +21,17 @@ Options is cli.Cli { garden as "-g --garden N" }
 // How long the program has to finish after a signal such as SIGTERM.
 const time_to_stop = 5s
 
-// The game reads single keys, so Esc never waits to become Alt, and the mouse is left alone.
-const screen_options = ui.Options { uses_alt: false, uses_mouse: false }
+// The game has no Alt keys, but unless one is read as such, it acts as Esc and then its key.
+const screen_options = ui.Options { uses_alt: true, uses_mouse: false }
 
 // Takes over the terminal, runs the view until it ends, and then puts the terminal back.
 fn run_on_screen(edit app: App) -> ui.Ending {
   (ending, received) = terminal.full_screen(time_to_stop, screen => with ScreenIo = screen.io() {
-    ui.run(edit app, screen_options, (edit draft, edit provider) => with ui.View = edit provider {
-      view.show(edit draft)
-    })
+    with ScreenIo = keyboard.AltEscape {} {
+      ui.run(edit app, screen_options, (edit draft, edit provider) => with ui.View = edit provider {
+        view.show(edit draft)
+      })
+    }
   })
 
   // If a signal stopped the program, it exits by that signal once main has returned.

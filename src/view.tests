@@ -20,7 +20,8 @@ fn Player.new(size: (Int, Int) = (width, height), garden: Size = 1) -> Player {
   Player { state: App.new(puzzle.deal(garden)), session: ui.Session.new(size) }
 }
 
-// Returns the screen after these keys, none of whose text may be hidden by its colors.
+// Returns the screen after these keys, none of whose text may be hidden by its colors. Each is a
+// key of its own, even after Esc. Alt keys are tested in keyboard.tests.
 fn Player.frame_after(edit self, keys: Str) -> tui.Frame {
   @session.send_keys(keys, uses_alt: false)
   edit state = @state

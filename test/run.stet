@@ -43,6 +43,9 @@ fn play(program: exec.Command, opening: [Str]) {
   terminal.add("\x1b".bytes)
   wait_for(terminal, edit screen, "Pepper Needs a Tree")
 
+  // Alt-q opens no dialog, which would take the keys that follow.
+  terminal.add("\x1bq".bytes)
+
   // The harvest shows along with the next season, until the next key.
   terminal.add("e".bytes)
   wait_for(terminal, edit screen, "You gathered nothing.")
