@@ -347,6 +347,36 @@ fn Player.with_many_crops(season: Int) -> Player {
   player
 }
 
+test "a big harvest of pepper stays apart from the turmeric beside it" {
+  plantings: List<List<(Species, Int)>> = [
+    [(:coconut, 1), (:pepper, 1), (:areca, 2)],
+    [(:pepper, 2)],
+    [(:coconut, 3), (:pepper, 3)],
+    [(:jak, 5), (:pepper, 5)],
+    [(:coconut, 7), (:pepper, 7)],
+  ]
+  var player = Player.new(garden: 2288)
+  for seedlings in plantings {
+    for (kind, plot) in seedlings { player.plant(kind, plot) }
+    _ = player.press("e")
+  }
+
+  _ = player.press("eeee")
+  for (when, pepper) in [
+    ("Season 11 of 12", "102+20/132"),
+    ("Season 12 of 12", "122+23/132"),
+    ("You scored 30 out of 100.", "145/132"),
+  ] {
+    screen = player.press("e")
+    row = screen.lines().first_where(line => line.contains("Black pepper curry")) else {
+      panic("the household wishes for it")
+    }
+
+    expect screen.contains(when)
+    expect row.contains(" {pepper} ") and row.contains(" turmeric ") and row.ends_with(" 0/7")
+  }
+}
+
 test "a harvest that just fits is listed whole, along with the next season" {
   var player = Player.with_many_crops(season: 6)
   screen = player.press("e")
