@@ -21,6 +21,8 @@
 14. Saying no to "Leave this garden?" gives me back my game just as it was, with what I hold, my look
     ahead and my undo.
 15. A key pressed with Alt never changes my game or leaves it.
+16. I can read every name and number on the wish list, each apart from the next, for any harvest that a
+    game can give.
 
 ## Other rules
 - Seasons alternate between Yala, with a sun of 9, and Maha, with 8. Light never falls below 0.

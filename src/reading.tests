@@ -4,7 +4,7 @@ import extra/tui { Color, Frame, Style }
 // One spot of the grid, such as "areca*" over "☼9 ✓  +2".
 pub data Cell { name: Text, light: Int, baskets: Int, has_cursor: Bool }
 
-// One crop of the wish list, such as "pepper   ■■■··· 16+2/29".
+// One crop of the wish list, such as "pepper   ■■□·· 16+2/29".
 pub data Hope { crop: Text, stored: Int, coming: Int, amount: Int }
 
 pub data Reading { lines: List<Text> }
@@ -80,7 +80,7 @@ pub fn Reading.wish_title(self, wish: Int) -> Text { @part(19 + wish, 7, 21) }
 
 pub fn Reading.hope(self, wish: Int, need: Int) -> Hope {
   (line, from) = (19 + wish, 28 + 26 * need)
-  numbers = " " + @part(line, from + 15, 11)
+  numbers = " " + @part(line, from + 14, 12)
   Hope {
     crop: @part(line, from, 9),
     stored: number_after(numbers, " "),

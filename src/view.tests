@@ -564,10 +564,10 @@ test "a whole screen, in the middle of a game, with a seedling held" {
     " ginger likes ☼3-4, height 1/2, bears at 2, 4 seasons left",
     " Seedlings   1 ginger♥ ☼3-4    2 gotukola ☼4-5    3 banana ☼6-8",
     " This is how it would be. Enter puts it here, and Esc puts it back.",
-    " cook  Ginger coffee        coffee   ······ 0/26      ginger   ······ 0/18",
-    " cook  Black pepper curry   pepper   □····· 4+2/29    turmeric ······ 0/12",
-    " share Betel for the elders areca    ······ 6+2/52    betel    ······ 0/50",
-    " share Love cake next door  cinnamon □····· 2+2/14    cardamom ······ 0/14",
+    " cook  Ginger coffee        coffee   ····· 0/26       ginger   ····· 0/18",
+    " cook  Black pepper curry   pepper   □···· 4+2/29     turmeric ····· 0/12",
+    " share Betel for the elders areca    ····· 6+2/52     betel    ····· 0/50",
+    " share Love cake next door  cinnamon □···· 2+2/14     cardamom ····· 0/14",
     " 1-3 take  ←↑↓→ aim  Enter lift/put  u undo  f ahead  e harvest  ? help  q quit",
   ]
 }
@@ -594,10 +594,10 @@ test "the whole of the last screen" {
     "",
     "",
     "",
-    " cook  Ginger coffee        coffee   ······ 0/26      ginger   ······ 0/18",
-    " cook  Black pepper curry   pepper   ■■■■·· 22/29     turmeric ······ 0/12",
-    " share Betel for the elders areca    ■■···· 18/52     betel    ······ 0/50",
-    " share Love cake next door  cinnamon ······ 0/14      cardamom ······ 0/14",
+    " cook  Ginger coffee        coffee   ····· 0/26       ginger   ····· 0/18",
+    " cook  Black pepper curry   pepper   ■■■·· 22/29      turmeric ····· 0/12",
+    " share Betel for the elders areca    ■···· 18/52      betel    ····· 0/50",
+    " share Love cake next door  cinnamon ····· 0/14       cardamom ····· 0/14",
     " r replay this garden  g new garden  q quit",
   ]
 }

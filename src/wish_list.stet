@@ -4,7 +4,14 @@ import ./harvest { Baskets }
 import ./household { Need, Wishes }
 
 pub const rows = household.wish_count
-const bar_width = 6
+const name_width = 9
+const bar_width = 5
+
+// Seven plots bear at most 35 baskets of a crop in a season, so no numbers are wider than these.
+const numbers_width = " 420+35/999".size
+
+// This ends with the space before the next crop's name.
+const need_width = name_width + bar_width + numbers_width + 1
 
 fn filled_cells(baskets: Size, need: Need) -> Int {
   bar_width * min(baskets, need.amount) / need.amount
@@ -25,7 +32,7 @@ fn draw_need(
   hollow = filled_cells(stored + coming, need) - solid
   text = Style { color: if need.is_met(pantry) { :green } else { :usual } }
 
-  frame.put(column, row, need.crop.name.pad_end(9), text)
+  frame.put(column, row, need.crop.name.pad_end(name_width), text)
   frame.append("■".repeat(solid), Style { color: :green })
   frame.append("□".repeat(hollow), Style { color: :yellow })
   frame.append("·".repeat(bar_width - solid - hollow), Style { dim: true })
@@ -48,7 +55,7 @@ pub fn draw(edit frame: Frame, wishes: Wishes, pantry: Baskets, preview: Baskets
 
     frame.put(7, row, wish.dish.title, Style { color: if is_met { :green } else { :usual } })
     for at, need in wish.needs {
-      draw_need(edit frame, 28 + 26 * at, row, need, pantry, preview)
+      draw_need(edit frame, 28 + need_width * at, row, need, pantry, preview)
     }
   }
 }

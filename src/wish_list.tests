@@ -30,14 +30,14 @@ fn drawn(stored: Size, coming: Size, amount: household.Amount) -> Text {
 }
 
 test drawn {
-  0, 0, 12     => "······ 0/12"
-  4, 4, 12     => "■■□□·· 4+4/12"
-  11, 0, 12    => "■■■■■· 11/12"
-  9, 2, 12     => "■■■■□· 9+2/12"
-  9, 3, 12     => "■■■■□□ 9+3/12"
-  12, 0, 12    => "■■■■■■ 12/12"
-  30, 5, 12    => "■■■■■■ 30+5/12"
-  385, 35, 420 => "■■■■■□ 385+35/420"
+  0, 0, 12     => "····· 0/12"
+  4, 4, 12     => "■□□·· 4+4/12"
+  11, 0, 12    => "■■■■· 11/12"
+  9, 2, 12     => "■■■□· 9+2/12"
+  9, 3, 12     => "■■■□□ 9+3/12"
+  12, 0, 12    => "■■■■■ 12/12"
+  30, 5, 12    => "■■■■■ 30+5/12"
+  385, 35, 420 => "■■■■□ 385+35/420"
 }
 
 // No harvest is larger than the greatest yield from every plot, in every season.

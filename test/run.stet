@@ -68,9 +68,9 @@ fn main() {
   // The built program deals the same garden 4 as src/puzzle.tests has.
   play("{program} --garden 4", [
     "1 coconut♥ ☼8-9    2 pepper♥ ☼4-6    3 cardamom♥ ☼1-3",
-    "pepper   ······ 0/72      chili    ······ 0/10",
-    "coconut  ······ 0/36      gotukola ······ 0/36",
-    "cacao    ······ 0/8       cardamom ······ 0/19",
-    "coffee   ······ 0/10      vanilla  ······ 0/9",
+    "pepper   ····· 0/72       chili    ····· 0/10",
+    "coconut  ····· 0/36       gotukola ····· 0/36",
+    "cacao    ····· 0/8        cardamom ····· 0/19",
+    "coffee   ····· 0/10       vanilla  ····· 0/9",
   ])
 }
