@@ -1,4 +1,4 @@
-import ./contrast
+import ./testing/contrast
 import ./plants { Plot }
 
 test "each cell shows its plant, its light, how that suits it and what it will bear" {

@@ -1,12 +1,12 @@
 // A Session runs the view with no terminal.
 import random
-import ./contrast
+import ./testing/contrast
 import ./garden { Garden }
-import ./gathered
+import ./testing/gathered
 import ./harvest
 import ./light
 import ./plants { Plant, Plot, Spot, plot_count }
-import ./reading { Hope, Reading, number_after }
+import ./testing/reading { Hope, Reading, number_after }
 import ./species { Layer, Species }
 
 const left = "\x1b[D"

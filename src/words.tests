@@ -1,5 +1,5 @@
 import ./forecast { Comparison }
-import ./gathered
+import ./testing/gathered
 import ./plants { Plot, plot_count }
 
 test "a plant's line says when it bears, roots and is cleared" {

@@ -1,7 +1,7 @@
 // Checks the line that tells what a season gave against the harvest itself.
-import ./harvest { Baskets }
+import ../harvest { Baskets }
 import ./reading { number_after }
-import ./species { Species }
+import ../species { Species }
 
 // Returns each way to tell a harvest, from naming only its largest crop to naming them all.
 fn wordings(baskets: Baskets) -> List<Text> {
