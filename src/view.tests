@@ -1,4 +1,3 @@
-// A Session runs the view with no terminal.
 import random
 import ./testing/contrast
 import ./garden { Garden }
@@ -6,31 +5,9 @@ import ./testing/gathered
 import ./harvest
 import ./light
 import ./plants { Plant, Plot, Spot, plot_count }
+import ./testing/player { Player, down, keys_for, keys_to_carry, keys_to_reach, left, right, up }
 import ./testing/reading { Hope, Reading, number_after }
 import ./species { Layer, Species }
-
-const left = "\x1b[D"
-const right = "\x1b[C"
-const up = "\x1b[A"
-const down = "\x1b[B"
-
-type Player { state: App, session: ui.Session }
-
-fn Player.new(size: (Int, Int) = (width, height), garden: Size = 1) -> Player {
-  Player { state: App.new(puzzle.deal(garden)), session: ui.Session.new(size) }
-}
-
-// Returns the screen after these keys, none of whose text may be hidden by its colors. Each is a
-// key of its own, even after Esc. Alt keys are tested in keyboard.tests.
-fn Player.frame_after(edit self, keys: Str) -> tui.Frame {
-  @session.send_keys(keys, uses_alt: false)
-  edit state = @state
-  frame = @session.render((edit provider) => with ui.View = edit provider { show(edit state) })
-  expect contrast.hidden_text(frame) == []
-  frame
-}
-
-fn Player.press(edit self, keys: Str) -> Text { @frame_after(keys).text() }
 
 test "the first screen is a bare garden in full sun" {
   var player = Player.new()
@@ -306,45 +283,6 @@ test "the wish list shows what a held plant would do to each crop" {
   shaded = reading.of(player.press("1"))
   expect shaded.hope(1, 0) == Hope { crop: "pepper", stored: 0, coming: 2, amount: 29 }
   expect reading.of(player.press("\re")).hope(1, 0).stored == 2
-}
-
-fn keys_to_reach(plot: Int) -> Text { "hhhhhh" + "l".repeat(plot) }
-
-fn keys_to_point(spot: Spot) -> Text {
-  "kkk{"j".repeat(Int(spot.layer))}{keys_to_reach(spot.plot)}"
-}
-
-fn keys_for(move: game.Move) -> Text {
-  match move {
-    :plant(chosen, plot) => "{chosen + 1}{keys_to_reach(plot)} "
-    :transplant(from, to) => "{keys_to_point(from)} {keys_to_reach(to)} "
-  }
-}
-
-// Plants this seedling from the tray. Plots count from 1 here, as a player would count them.
-fn Player.plant(edit self, kind: Species, plot: Int) {
-  chosen = @state.game.tray.find(kind) else panic("the tray has no {kind}")
-  _ = @press(keys_for(:plant(chosen, plot - 1)))
-  expect @state.game.tray[chosen] is none
-}
-
-// Garden 4 with many crops, at the start of this season.
-fn Player.with_many_crops(season: Int) -> Player {
-  plantings: List<List<(Species, Int)>> = [
-    [(:coconut, 1), (:pepper, 1)],
-    [(:coconut, 2), (:pepper, 2), (:gotukola, 1)],
-    [(:cacao, 2), (:chili, 5)],
-    [(:cardamom, 2), (:areca, 3)],
-    [(:coffee, 3), (:gotukola, 3)],
-  ]
-  var player = Player.new(garden: 4)
-  for seedlings in plantings.first_items(season - 1) {
-    for (kind, plot) in seedlings { player.plant(kind, plot) }
-    _ = player.press("e")
-  }
-
-  _ = player.press("e".repeat(max(season - 1 - plantings.size, 0)))
-  player
 }
 
 test "a big harvest of pepper stays apart from the turmeric beside it" {
@@ -703,16 +641,6 @@ test "every plant can be seen with 16 colors, at any height and in any light" {
   expect contrast.hidden_text(frame) == []
 }
 
-fn Player.read_after(edit self, keys: Str) -> Reading { reading.of(@press(keys)) }
-
-// The garden with many crops in season 3, after that season's plantings.
-fn Player.with_young_cacao() -> Player {
-  var player = Player.with_many_crops(season: 3)
-  player.plant(:cacao, 2)
-  player.plant(:chili, 5)
-  player
-}
-
 test "a look shows the held coconut grown, with the present's moves and tray" {
   var player = Player.new(garden: 4)
   tray = player.read_after("1").tray()
@@ -874,19 +802,9 @@ test "a held plant changes no heart until it's put down" {
   expect player.read_after("u").tray().contains("cacao ☼")
 }
 
-// Lifts a plant, and holds it over a plot. Plots count from 1 here, and in `spot_text`.
-fn keys_to_carry(layer: Layer, from: Int, to: Int) -> Text {
-  "{keys_to_point(Spot { plot: from - 1, layer })} {keys_to_reach(to - 1)}"
-}
-
 // Returns both lines of a cell, such as "areca* ☼9 ✓ +2".
 fn spot_text(seen: Reading, layer: Layer, plot: Int) -> Text {
   "{seen.cell(plot - 1, Int(layer)).name} {seen.facts(plot - 1, Int(layer))}".trim()
-}
-
-// Points at a spot, and returns the line about it.
-fn Player.caption_at(edit self, layer: Layer, plot: Int) -> Text {
-  @read_after(keys_to_point(Spot { plot: plot - 1, layer })).caption()
 }
 
 test "a plant that's held over another shows the two swapped, until Esc" {
@@ -1201,18 +1119,6 @@ test "any swap is just as it was shown, costs one move, loses no plant and is un
   }
 
   expect player.state.score() == 100
-}
-
-// A game that's under way, at any season, often with a plant held, a look and moves to undo.
-fn Player.in_mid_game(seed: u32) -> Player {
-  keys = ["1", "2", "3", " ", "h", "ll", "j", "k", "f", "ff"]
-  var rng = random.new(seed), player = Player.new(garden: seed)
-  for moves in copy player.state.puzzle.solution[..rng.between(1, 11)] {
-    _ = player.press(moves.map(keys_for).join("") + "e")
-  }
-
-  for _ in 0..8 { _ = player.press(keys[rng.below(keys.size)]) }
-  player
 }
 
 test "in the leaving dialog, no gives any game back, and only q, r and g give it up" (seed: u32) {

@@ -1,0 +1,110 @@
+// A player for the tests of the screen. Its Session runs the view with no terminal.
+import random
+import extra/term_ui as ui
+import extra/tui
+import ../app { App }
+import ../game
+import ../plants { Spot }
+import ../puzzle
+import ../species { Layer, Species }
+import ./contrast
+import ./reading { Reading }
+import ../view
+
+// The smallest window that has room for the garden.
+pub const width = 80
+pub const height = 24
+
+pub const left = "\x1b[D"
+pub const right = "\x1b[C"
+pub const up = "\x1b[A"
+pub const down = "\x1b[B"
+
+pub type Player { pub state: App, pub session: ui.Session }
+
+pub fn Player.new(size: (Int, Int) = (width, height), garden: Size = 1) -> Player {
+  Player { state: App.new(puzzle.deal(garden)), session: ui.Session.new(size) }
+}
+
+// Returns the screen after these keys, none of whose text may be hidden by its colors. Each is a
+// key of its own, even after Esc. Alt keys are tested in keyboard.tests.
+pub fn Player.frame_after(edit self, keys: Str) -> tui.Frame {
+  @session.send_keys(keys, uses_alt: false)
+  edit state = @state
+  frame = @session.render((edit provider) => with ui.View = edit provider { view.show(edit state) })
+  expect contrast.hidden_text(frame) == []
+  frame
+}
+
+pub fn Player.press(edit self, keys: Str) -> Text { @frame_after(keys).text() }
+
+pub fn Player.read_after(edit self, keys: Str) -> Reading { reading.of(@press(keys)) }
+
+// Points at a spot, and returns the line about it.
+pub fn Player.caption_at(edit self, layer: Layer, plot: Int) -> Text {
+  @read_after(keys_to_point(Spot { plot: plot - 1, layer })).caption()
+}
+
+// Plants this seedling from the tray. Plots count from 1 here, as a player would count them.
+pub fn Player.plant(edit self, kind: Species, plot: Int) {
+  chosen = @state.game.tray.find(kind) else panic("the tray has no {kind}")
+  _ = @press(keys_for(:plant(chosen, plot - 1)))
+  expect @state.game.tray[chosen] is none
+}
+
+// Garden 4 with many crops, at the start of this season.
+pub fn Player.with_many_crops(season: Int) -> Player {
+  plantings: List<List<(Species, Int)>> = [
+    [(:coconut, 1), (:pepper, 1)],
+    [(:coconut, 2), (:pepper, 2), (:gotukola, 1)],
+    [(:cacao, 2), (:chili, 5)],
+    [(:cardamom, 2), (:areca, 3)],
+    [(:coffee, 3), (:gotukola, 3)],
+  ]
+  var player = Player.new(garden: 4)
+  for seedlings in plantings.first_items(season - 1) {
+    for (kind, plot) in seedlings { player.plant(kind, plot) }
+    _ = player.press("e")
+  }
+
+  _ = player.press("e".repeat(max(season - 1 - plantings.size, 0)))
+  player
+}
+
+// The garden with many crops in season 3, after that season's plantings.
+pub fn Player.with_young_cacao() -> Player {
+  var player = Player.with_many_crops(season: 3)
+  player.plant(:cacao, 2)
+  player.plant(:chili, 5)
+  player
+}
+
+// A game that's under way, at any season, often with a plant held, a look and moves to undo.
+pub fn Player.in_mid_game(seed: u32) -> Player {
+  keys = ["1", "2", "3", " ", "h", "ll", "j", "k", "f", "ff"]
+  var rng = random.new(seed), player = Player.new(garden: seed)
+  for moves in copy player.state.puzzle.solution[..rng.between(1, 11)] {
+    _ = player.press(moves.map(keys_for).join("") + "e")
+  }
+
+  for _ in 0..8 { _ = player.press(keys[rng.below(keys.size)]) }
+  player
+}
+
+pub fn keys_to_reach(plot: Int) -> Text { "hhhhhh" + "l".repeat(plot) }
+
+pub fn keys_to_point(spot: Spot) -> Text {
+  "kkk{"j".repeat(Int(spot.layer))}{keys_to_reach(spot.plot)}"
+}
+
+// Lifts a plant, and holds it over a plot. Plots count from 1 here.
+pub fn keys_to_carry(layer: Layer, from: Int, to: Int) -> Text {
+  "{keys_to_point(Spot { plot: from - 1, layer })} {keys_to_reach(to - 1)}"
+}
+
+pub fn keys_for(move: game.Move) -> Text {
+  match move {
+    :plant(chosen, plot) => "{chosen + 1}{keys_to_reach(plot)} "
+    :transplant(from, to) => "{keys_to_point(from)} {keys_to_reach(to)} "
+  }
+}
