@@ -275,29 +275,25 @@ fn Player.press_and_check(edit self, keys: Str, screen: Str) -> Text {
 
 test "the wish list shows what a held plant would do to each crop" {
   var player = Player.new()
-  too_bright = reading.of(player.press("1\r2\reeeel"))
+  too_bright = player.read_after("1\r2\reeeel")
   expect too_bright.hope(1, 0) == Hope { crop: "pepper", stored: 0, coming: 1, amount: 29 }
   expect too_bright.status() == "Next season is Maha ☼8, with turmeric, cardamom and coconut."
 
   // A sapling in the next plot takes the one unit of light that the pepper has too much of.
-  shaded = reading.of(player.press("1"))
+  shaded = player.read_after("1")
   expect shaded.hope(1, 0) == Hope { crop: "pepper", stored: 0, coming: 2, amount: 29 }
-  expect reading.of(player.press("\re")).hope(1, 0).stored == 2
+  expect player.read_after("\re").hope(1, 0).stored == 2
 }
 
 test "a big harvest of pepper stays apart from the turmeric beside it" {
-  plantings: List<List<(Species, Int)>> = [
+  var player = Player.new(garden: 2288)
+  player.play_seasons([
     [(:coconut, 1), (:pepper, 1), (:areca, 2)],
     [(:pepper, 2)],
     [(:coconut, 3), (:pepper, 3)],
     [(:jak, 5), (:pepper, 5)],
     [(:coconut, 7), (:pepper, 7)],
-  ]
-  var player = Player.new(garden: 2288)
-  for seedlings in plantings {
-    for (kind, plot) in seedlings { player.plant(kind, plot) }
-    _ = player.press("e")
-  }
+  ])
 
   _ = player.press("eeee")
   for (when, pepper) in [
@@ -345,7 +341,7 @@ test "the eleventh harvest comes with word that this is the last season" {
 
 test "the spot's line is back after any key, even one that opens a dialog or does nothing" {
   var player = Player.new()
-  expect reading.of(player.press("1\re")).caption() == "You gathered nothing."
+  expect player.read_after("1\re").caption() == "You gathered nothing."
   screen = player.press(each("{left}{right}", "\x1b", "u", "?\x1b", "q\x1b", "x"))
   expect reading.of(screen).caption().starts_with("areca likes ☼6-9, height 2/5")
   expect not screen.contains("You gathered")
@@ -365,20 +361,20 @@ test "the results name every crop" {
 
 test "the last season's tray marks the seedlings that are too late, and no others" {
   var player = Player.with_many_crops(season: 11)
-  expect reading.of(player.press("")).tray()
+  expect player.read_after("").tray()
     == " Seedlings   1 gotukola♥ ☼4-5    2 chili♥ ☼7-9    3 ginger ☼3-4"
-  expect reading.of(player.press("e")).tray()
+  expect player.read_after("e").tray()
     == " Seedlings   1 chili too late    2 turmeric too late    3 gotukola♥ ☼4-5"
 }
 
 test "a seedling that's too late can still be planted, for a move" {
   var player = Player.new(garden: 3)
-  expect reading.of(player.press("e".repeat(9))).tray()
+  expect player.read_after("e".repeat(9)).tray()
     == " Seedlings   1 cardamom♥ ☼1-3    2 cinnamon♥ ☼7-9    3 pepper♥ ☼4-6"
-  expect reading.of(player.press("ee")).tray()
+  expect player.read_after("ee").tray()
     == " Seedlings   1 ginger too late    2 chili too late    3 turmeric too late"
 
-  planted = reading.of(player.press("1\r"))
+  planted = player.read_after("1\r")
   expect planted.cell(3, Int(Layer.ground)).name == "ginger"
   expect planted.header().contains("Moves ●●○") and planted.tray().contains("1 planted")
 }
@@ -564,7 +560,7 @@ test "a cacao that has never borne casts its whole shade, as the almanac says" {
   _ = player.press("e")
   player.plant(:areca, 4)
   player.plant(:cacao, 3)
-  seen = reading.of(player.press("e".repeat(5) + "\x1b"))
+  seen = player.read_after("e".repeat(5) + "\x1b")
   expect seen.header().contains("Season 7 of 12") and player.state.game.pantry.of(:cacao) == 0
   expect seen.lines[13].contains("█☼6 ▲▲    █") and seen.cell(2, Int(Layer.ground)).light == 4
   expect seen.caption() == "cacao likes ☼3-4, height 3/3, shade 1·2·1, rooted"
@@ -915,12 +911,6 @@ test "a sapling can't be swapped with a tree that has rooted, looking or not" {
   expect player.read_after("\r") == seen and player.state.game == before
 }
 
-// Adds up the +N in the grid's cells.
-fn grid_total(screen: Str) -> Int {
-  grid = screen.lines()[1 + picture.rows..1 + picture.rows + board.rows].join("\n")
-  [1, 2, 3, 4, 5].sum(baskets => baskets * grid.count("+{baskets}"))
-}
-
 test "whatever is typed, previews come true, rooted trees stay and the lines fit" (seed: u32) {
   set_time_limit(120s)
   keys = [
@@ -931,7 +921,7 @@ test "whatever is typed, previews come true, rooted trees stay and the lines fit
   while not player.state.game.is_over() {
     before = player.state.game
     preview = number_after(screen, "Harvest +")
-    expect grid_total(screen) == preview
+    expect reading.of(screen).grid_baskets().values().sum() == preview
 
     screen = player.press_and_check(keys[rng.below(keys.size)], screen)
     after = player.state.game
@@ -981,7 +971,7 @@ fn forecast_by_hand(wishes: household.Wishes, before: Game, after: Game) -> Text
 // `present` is the same game with no look. It puts down what it holds and ends seasons, to see
 // whether the look comes true.
 fn expect_true_look(seen: Reading, present: App, ahead: Int, has_notice: Bool) {
-  var twin = Player { state: present, session: ui.Session.new((width, height)) }
+  var twin = Player.resuming(present)
   now = twin.read_after("x")
   if present.hand is not :empty { twin.state.use_hand() }
   (moved, is_refused) = (twin.state.game, twin.state.hand is not :empty)
@@ -1041,7 +1031,7 @@ test "whatever is typed, a look comes true, and the game is as if there'd been n
   set_time_limit(120s)
   keys = ["1", "2", "3", " ", " ", "h", "hh", "l", "ll", "j", "k", "u", "\x1b", "e", "f", "b"]
   var rng = random.new(seed), looker = Player.new(garden: seed)
-  var plain = Player { state: looker.state, session: ui.Session.new((width, height)) }
+  var plain = Player.resuming(looker.state)
   for season, moves in copy looker.state.puzzle.solution {
     var typed = ["1", "2", "3", " "][rng.below(4)] + "f".repeat(rng.between(1, 12 - season))
     for _ in 0..4 { typed.add(keys[rng.below(keys.size)]) }
@@ -1143,11 +1133,7 @@ test "in the leaving dialog, no gives any game back, and only q, r and g give it
 const first_garden = puzzle.deal(1)
 
 test "a screen of any size can be drawn" (columns: u8, rows: u8) {
-  var player = Player {
-    state: App.new(first_garden),
-    session: ui.Session.new((Int(columns), Int(rows))),
-  }
-
+  var player = Player.resuming(App.new(first_garden), (Int(columns), Int(rows)))
   screen = player.press("1 ")
   if columns >= width and rows >= height {
     expect screen.contains("areca*") and screen.contains("q quit")

@@ -23,7 +23,11 @@ pub const down = "\x1b[B"
 pub type Player { pub state: App, pub session: ui.Session }
 
 pub fn Player.new(size: (Int, Int) = (width, height), garden: Size = 1) -> Player {
-  Player { state: App.new(puzzle.deal(garden)), session: ui.Session.new(size) }
+  Player.resuming(App.new(puzzle.deal(garden)), size)
+}
+
+pub fn Player.resuming(take state: App, size: (Int, Int) = (width, height)) -> Player {
+  Player { state, session: ui.Session.new(size) }
 }
 
 // Returns the screen after these keys, none of whose text may be hidden by its colors. Each is a
@@ -52,6 +56,14 @@ pub fn Player.plant(edit self, kind: Species, plot: Int) {
   expect @state.game.tray[chosen] is none
 }
 
+// Plays a season for each list, by making its plantings and then ending the season.
+pub fn Player.play_seasons(edit self, plantings: [List<(Species, Int)>]) {
+  for seedlings in plantings {
+    for (kind, plot) in seedlings { @plant(kind, plot) }
+    _ = @press("e")
+  }
+}
+
 // Garden 4 with many crops, at the start of this season.
 pub fn Player.with_many_crops(season: Int) -> Player {
   plantings: List<List<(Species, Int)>> = [
@@ -62,11 +74,7 @@ pub fn Player.with_many_crops(season: Int) -> Player {
     [(:coffee, 3), (:gotukola, 3)],
   ]
   var player = Player.new(garden: 4)
-  for seedlings in plantings.first_items(season - 1) {
-    for (kind, plot) in seedlings { player.plant(kind, plot) }
-    _ = player.press("e")
-  }
-
+  player.play_seasons(plantings.first_items(season - 1))
   _ = player.press("e".repeat(max(season - 1 - plantings.size, 0)))
   player
 }
