@@ -79,14 +79,6 @@ pub fn Player.with_many_crops(season: Int) -> Player {
   player
 }
 
-// The garden with many crops in season 3, after that season's plantings.
-pub fn Player.with_young_cacao() -> Player {
-  var player = Player.with_many_crops(season: 3)
-  player.plant(:cacao, 2)
-  player.plant(:chili, 5)
-  player
-}
-
 // A game that's under way, at any season, often with a plant held, a look and moves to undo.
 pub fn Player.in_mid_game(seed: u32) -> Player {
   keys = ["1", "2", "3", " ", "h", "ll", "j", "k", "f", "ff"]
