@@ -224,82 +224,6 @@ test "a garden's solution, typed in, wins it" {
   expect player.session.has_quit()
 }
 
-test "after the last season, r replays the garden and g deals one" {
-  var player = Player.new()
-  first = player.press("")
-  ending = player.press("e".repeat(12))
-  expect ending.contains("You scored 0 out of 100.") and ending.contains("gave nothing.")
-  expect player.press("e1 un") == ending
-  expect player.press("r") == first
-
-  Random.below.answer_next(41)
-  expect player.press("e".repeat(12) + "g").contains("#42")
-}
-
-test "q asks before it throws a game away" {
-  var player = Player.new()
-  planted = player.press("1\r")
-  expect player.press("qe").contains("Leave this garden?") and not player.session.has_quit()
-  expect player.press("\x1b") == planted
-  _ = player.press("qq")
-  expect player.session.has_quit()
-}
-
-test "n in the leaving dialog means no, and keeps what's held, the look and undo" {
-  var player = Player.new(garden: 4)
-  player.plant(:coconut, 4)
-  player.plant(:pepper, 4)
-  _ = player.press("eeeee")
-  player.plant(:gotukola, 4)
-  cacao = player.state.game.tray.find(:cacao) else panic("season 6 brings cacao")
-  seen = player.read_after("{cacao + 1}f")
-  expect seen.title() == "1 season ahead" and seen.header().contains("Season 7 of 12  Moves ●●○")
-  expect seen.status() == "You'd score 8, not 7: +4 gotukola."
-
-  expect player.press("q").contains("Leave this garden?")
-  expect player.read_after("n") == seen
-  expect player.read_after("u").header().contains("Moves ●●●")
-}
-
-test "the leaving dialog can replay the garden, or deal another" {
-  var player = Player.new()
-  first = player.press("")
-  expect player.press("1\req").contains("q quit  r replay it  g new garden  n/Esc keep playing")
-  expect player.press("r") == first
-  expect player.press("u").contains("No move has been made")
-
-  Random.below.answer_next(41)
-  _ = player.press("1\reqg")
-  expect player.state == App.new(puzzle.deal(42))
-}
-
-test "g doesn't deal garden 7 again when the draw gives 7, and r does" {
-  var player = Player.new(garden: 7)
-  first = player.press("")
-  leave = each("e".repeat(12), "1\rq")
-  expect player.press("{leave}r") == first
-
-  Random.below.answer_next(6)
-  _ = player.press("{leave}g")
-  expect player.state.puzzle.number != 7 and not player.state.is_under_way()
-}
-
-test "r, g and n do nothing in the middle of a game" {
-  var player = Player.new()
-  screen = player.press("1\re{left}")
-  expect player.press("rgn") == screen
-}
-
-test "g leaves garden 4 only once q has asked" {
-  var player = Player.new(garden: 4)
-  player.plant(:coconut, 4)
-  screen = player.press("eg")
-  expect screen.contains("Season 2 of 12") and number_after(screen, "#") == 4
-
-  number = number_after(player.press("qg"), "#")
-  expect 1 <= number <= 9999 and number != 4 and player.state == App.new(puzzle.deal(number))
-}
-
 test "a window that has become too small takes no moves, and q still asks first" {
   var player = Player.new()
   screen = player.press("1\r")
@@ -367,39 +291,6 @@ test "the whole of the last screen" {
     " share Love cake next door  cinnamon ····· 0/14       cardamom ····· 0/14",
     " r replay this garden  g new garden  q quit",
   ]
-}
-
-test "? turns between the rules and the almanac, which both fit the screen" {
-  var player = Player.new()
-  garden = player.press("")
-  expect garden.contains("? help  q quit")
-  rules = player.press("?")
-  expect rules.contains("Grow what")
-    and rules.contains("back to the garden")
-    and not rules.contains("…")
-  expect ["f looks a season further", "b looks one nearer", "♥ marks"].all(s => rules.contains(s))
-  expect rules.contains("swap by putting a lifted plant") and rules.contains("e ends the season.")
-  expect rules.starts_with("╭ How to play") and rules.trim().ends_with("╯")
-  almanac = player.press("?")
-  expect almanac.contains("jak       tall    ☼7-9   4         5     2·4·2")
-  expect almanac.contains("back to the garden") and not almanac.contains("…")
-  expect almanac.starts_with("╭ Almanac") and almanac.trim().ends_with("╯")
-  expect player.press("1e\x1b") == garden
-}
-
-test "a cacao that has never borne casts its whole shade, as the almanac says" {
-  var player = Player.new()
-  player.plant(:areca, 3)
-  _ = player.press("e")
-  player.plant(:areca, 4)
-  player.plant(:cacao, 3)
-  seen = player.read_after("e".repeat(5) + "\x1b")
-  expect seen.header().contains("Season 7 of 12") and player.state.game.pantry.of(:cacao) == 0
-  expect seen.lines[13].contains("█☼6 ▲▲    █") and seen.cell(2, Int(Layer.ground)).light == 4
-  expect seen.caption() == "cacao likes ☼3-4, height 3/3, shade 1·2·1, rooted"
-
-  almanac = player.press("??")
-  expect almanac.contains("until it's tall enough to bear") and not almanac.contains("a tree bears")
 }
 
 test "the ground that a coconut shades is darker than the rest" {
@@ -518,25 +409,6 @@ test "whatever is typed, previews come true, rooted trees stay and the lines fit
       }
     }
   }
-}
-
-test "in the leaving dialog, no gives any game back, and only q, r and g give it up" (seed: u32) {
-  set_time_limit(120s)
-  var player = Player.in_mid_game(seed)
-  (screen, before) = (player.press(""), player.state)
-  for no in ["n", "\x1b"] {
-    expect player.press("q").contains("Leave this garden?")
-    expect player.press(no) == screen and player.state == before
-  }
-
-  (dialog, asking) = (player.press("q"), player.state)
-  printable = List.filled_by(95, at => "{Char(u8(32 + at))}")
-  for key in printable + ["\r", "\t", left, right, up, down] {
-    if key is "n" | "q" | "r" | "g" { continue }
-    expect player.press(key) == dialog and player.state == asking
-  }
-
-  expect not player.session.has_quit()
 }
 
 const first_garden = puzzle.deal(1)

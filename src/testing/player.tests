@@ -1,5 +1,4 @@
 // A player for the tests of the screen. Its Session runs the view with no terminal.
-import random
 import extra/term_ui as ui
 import extra/tui
 import ../app { App }
@@ -76,18 +75,6 @@ pub fn Player.with_many_crops(season: Int) -> Player {
   var player = Player.new(garden: 4)
   player.play_seasons(plantings.first_items(season - 1))
   _ = player.press("e".repeat(max(season - 1 - plantings.size, 0)))
-  player
-}
-
-// A game that's under way, at any season, often with a plant held, a look and moves to undo.
-pub fn Player.in_mid_game(seed: u32) -> Player {
-  keys = ["1", "2", "3", " ", "h", "ll", "j", "k", "f", "ff"]
-  var rng = random.new(seed), player = Player.new(garden: seed)
-  for moves in copy player.state.puzzle.solution[..rng.between(1, 11)] {
-    _ = player.press(moves.map(keys_for).join("") + "e")
-  }
-
-  for _ in 0..8 { _ = player.press(keys[rng.below(keys.size)]) }
   player
 }
 

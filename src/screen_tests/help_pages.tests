@@ -1,0 +1,36 @@
+// The rules and the almanac, as dialogs over the garden.
+import ../species { Layer }
+import ../testing/player { Player }
+
+test "? turns between the rules and the almanac, which both fit the screen" {
+  var player = Player.new()
+  garden = player.press("")
+  expect garden.contains("? help  q quit")
+  rules = player.press("?")
+  expect rules.contains("Grow what")
+    and rules.contains("back to the garden")
+    and not rules.contains("…")
+  expect ["f looks a season further", "b looks one nearer", "♥ marks"].all(s => rules.contains(s))
+  expect rules.contains("swap by putting a lifted plant") and rules.contains("e ends the season.")
+  expect rules.starts_with("╭ How to play") and rules.trim().ends_with("╯")
+  almanac = player.press("?")
+  expect almanac.contains("jak       tall    ☼7-9   4         5     2·4·2")
+  expect almanac.contains("back to the garden") and not almanac.contains("…")
+  expect almanac.starts_with("╭ Almanac") and almanac.trim().ends_with("╯")
+  expect player.press("1e\x1b") == garden
+}
+
+test "a cacao that has never borne casts its whole shade, as the almanac says" {
+  var player = Player.new()
+  player.plant(:areca, 3)
+  _ = player.press("e")
+  player.plant(:areca, 4)
+  player.plant(:cacao, 3)
+  seen = player.read_after("e".repeat(5) + "\x1b")
+  expect seen.header().contains("Season 7 of 12") and player.state.game.pantry.of(:cacao) == 0
+  expect seen.lines[13].contains("█☼6 ▲▲    █") and seen.cell(2, Int(Layer.ground)).light == 4
+  expect seen.caption() == "cacao likes ☼3-4, height 3/3, shade 1·2·1, rooted"
+
+  almanac = player.press("??")
+  expect almanac.contains("until it's tall enough to bear") and not almanac.contains("a tree bears")
+}
