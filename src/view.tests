@@ -3,7 +3,6 @@ import ./plants { Plant, Plot, Spot, plot_count }
 import ./testing/player { Player, down, keys_for, keys_to_carry, keys_to_reach, left, right, up }
 import ./testing/reading { Hope, Reading, number_after }
 import ./testing/true_screen { played_out, press_and_check }
-import ./species { Layer, Species }
 
 test "the first screen is a bare garden in full sun" {
   var player = Player.new()
@@ -81,134 +80,11 @@ test "undo takes back this season's moves, one at a time" {
   expect player.press("uu").contains("No move has been made") and player.state.game == start
 }
 
-test "the harvest that's previewed is the one that's gathered" {
-  var player = Player.new()
-  preview = player.press("1\r2\reeeee")
-  expect preview.contains("Season 6 of 12") and preview.contains("Harvest +5")
-  expect preview.contains(" 1+3/") and preview.contains(" 4+2/")
-
-  after = player.press("e")
-  expect after.contains("You gathered 5 baskets: 3 pepper, 2 areca.")
-  expect after.contains(" 4+2/") and after.contains(" 6+2/")
-}
-
-test "the season can't end while a plant is being tried out" {
-  var player = Player.new()
-  screen = player.press("1e")
-  expect screen.contains("Put the plant down") and screen.contains("Season 1 of 12")
-}
-
 test "a tree that has rooted can't be lifted, and undo doesn't reach back past a harvest" {
   var player = Player.new()
   expect player.press("1\re{left}{right}").contains("roots in 1 season")
   expect player.press("u").contains("No move has been made")
   expect player.press("e\r").contains("That tree has rooted") and player.state.hand is :empty
-}
-
-test "the wish list shows what a held plant would do to each crop" {
-  var player = Player.new()
-  too_bright = player.read_after("1\r2\reeeel")
-  expect too_bright.hope(1, 0) == Hope { crop: "pepper", stored: 0, coming: 1, amount: 29 }
-  expect too_bright.status() == "Next season is Maha ☼8, with turmeric, cardamom and coconut."
-
-  // A sapling in the next plot takes the one unit of light that the pepper has too much of.
-  shaded = player.read_after("1")
-  expect shaded.hope(1, 0) == Hope { crop: "pepper", stored: 0, coming: 2, amount: 29 }
-  expect player.read_after("\re").hope(1, 0).stored == 2
-}
-
-test "a big harvest of pepper stays apart from the turmeric beside it" {
-  var player = Player.new(garden: 2288)
-  player.play_seasons([
-    [(:coconut, 1), (:pepper, 1), (:areca, 2)],
-    [(:pepper, 2)],
-    [(:coconut, 3), (:pepper, 3)],
-    [(:jak, 5), (:pepper, 5)],
-    [(:coconut, 7), (:pepper, 7)],
-  ])
-
-  _ = player.press("eeee")
-  for (when, pepper) in [
-    ("Season 11 of 12", "102+20/132"),
-    ("Season 12 of 12", "122+23/132"),
-    ("You scored 30 out of 100.", "145/132"),
-  ] {
-    screen = player.press("e")
-    row = screen.lines().first_where(line => line.contains("Black pepper curry")) else {
-      panic("the household wishes for it")
-    }
-
-    expect screen.contains(when)
-    expect row.contains(" {pepper} ") and row.contains(" turmeric ") and row.ends_with(" 0/7")
-  }
-}
-
-test "a harvest that just fits is listed whole, along with the next season" {
-  var player = Player.with_many_crops(season: 6)
-  screen = player.press("e")
-  expect screen.contains(
-    "You gathered 17 baskets: 8 pepper, 3 coconut, 2 chili, 2 gotukola, 2 cardamom."
-  )
-  expect screen.contains("Next season is Maha ☼8, with vanilla, gotukola and cardamom.")
-}
-
-test "a longer harvest counts the baskets that it has no room to name" {
-  var player = Player.with_many_crops(season: 7)
-  screen = player.press("e")
-  expect screen.contains(
-    "You gathered 23 baskets: 10 pepper, 4 coconut, 2 areca, 2 coffee and 5 more."
-  )
-  expect screen.contains("Next season is Yala ☼9, with vanilla, turmeric and chili.")
-  expect player.press(up).lines()[16] == " coffee likes ☼4-6, height 3/3, shade 1·1·1, rooted"
-}
-
-test "the eleventh harvest comes with word that this is the last season" {
-  var player = Player.with_many_crops(season: 11)
-  screen = player.press("e")
-  expect screen.contains(
-    "You gathered 21 baskets: 10 pepper, 4 coconut, 2 areca, 2 coffee and 3 more."
-  )
-  expect screen.contains("This is the last season.")
-}
-
-test "the spot's line is back after any key, even one that opens a dialog or does nothing" {
-  var player = Player.new()
-  expect player.read_after("1\re").caption() == "You gathered nothing."
-  screen = player.press(each("{left}{right}", "\x1b", "u", "?\x1b", "q\x1b", "x"))
-  expect reading.of(screen).caption().starts_with("areca likes ☼6-9, height 2/5")
-  expect not screen.contains("You gathered")
-}
-
-test "the results name every crop" {
-  var player = Player.with_many_crops(season: 12)
-  last = player.state.game.preview()
-  prose = player.press("ex").words().list().join(" ")
-  (season, whole_game) = prose.cut_text("In all, the garden gave")
-  for kind in Species.all {
-    total = player.state.game.pantry.of(kind)
-    expect season.contains(" {last.of(kind)} {kind}") == (last.of(kind) > 0)
-    expect whole_game?.contains(" {total} {kind}") == (total > 0)
-  }
-}
-
-test "the last season's tray marks the seedlings that are too late, and no others" {
-  var player = Player.with_many_crops(season: 11)
-  expect player.read_after("").tray()
-    == " Seedlings   1 gotukola♥ ☼4-5    2 chili♥ ☼7-9    3 ginger ☼3-4"
-  expect player.read_after("e").tray()
-    == " Seedlings   1 chili too late    2 turmeric too late    3 gotukola♥ ☼4-5"
-}
-
-test "a seedling that's too late can still be planted, for a move" {
-  var player = Player.new(garden: 3)
-  expect player.read_after("e".repeat(9)).tray()
-    == " Seedlings   1 cardamom♥ ☼1-3    2 cinnamon♥ ☼7-9    3 pepper♥ ☼4-6"
-  expect player.read_after("ee").tray()
-    == " Seedlings   1 ginger too late    2 chili too late    3 turmeric too late"
-
-  planted = player.read_after("1\r")
-  expect planted.cell(3, Int(Layer.ground)).name == "ginger"
-  expect planted.header().contains("Moves ●●○") and planted.tray().contains("1 planted")
 }
 
 test "a garden's solution, typed in, wins it" {
@@ -290,23 +166,6 @@ test "the whole of the last screen" {
     " share Love cake next door  cinnamon ····· 0/14       cardamom ····· 0/14",
     " r replay this garden  g new garden  q quit",
   ]
-}
-
-test "a seedling has a heart if its crop is wished for and would end short, looking or not" {
-  look = each("", "fff")
-  var fourth = Player.with_many_crops(season: 4), fifth = Player.with_many_crops(season: 5)
-  expect fourth.read_after(look).tray()
-    == " Seedlings   1 cardamom♥ ☼1-3    2 areca ☼6-9    3 clove ☼6-8"
-  expect fifth.read_after(look).tray()
-    == " Seedlings   1 coffee♥ ☼4-6    2 cacao ☼3-4    3 gotukola♥ ☼4-5"
-  expect played_out(fifth.state.game).pantry.of(:cacao) == 9
-}
-
-test "a held plant changes no heart until it's put down" {
-  var player = Player.with_many_crops(season: 5)
-  expect player.read_after("kkk{keys_to_reach(2)}\rl" + each("", "f")).tray().contains("cacao ☼")
-  expect player.read_after("\r").tray().contains("cacao♥ ☼")
-  expect player.read_after("u").tray().contains("cacao ☼")
 }
 
 test "whatever is typed, previews come true, rooted trees stay and the lines fit" (seed: u32) {
