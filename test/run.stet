@@ -1,7 +1,7 @@
 // Types into the built program, PROGRAM, on a terminal of its own, and checks what it draws.
 //
 // It plays a random garden and a numbered one to their ends. Whole screens are tested with a
-// ui.Session, in src/view.tests.
+// ui.Session, in src/view.tests and src/screen_tests/.
 import exec
 import net
 import settings
