@@ -1,6 +1,6 @@
 // The layout of whole screens, in windows of any size. Each other subject has a file in
 // screen_tests/, and the helpers that they share are in testing/.
-import ./testing/player { Player, down, keys_for, keys_to_carry, keys_to_reach, left, right, up }
+import ./testing/player { Player }
 
 test "the first screen is a bare garden in full sun" {
   var player = Player.new()

@@ -10,12 +10,12 @@ import ../testing/reading
 
 test "the ground that a coconut shades is darker than the rest" {
   var player = Player.new(garden: 4)
-  player.plant(:coconut, 4)
-  (frame, ground) = (player.frame_after(""), Int(Layer.ground))
+  player.plant(:coconut, 3)
+  frame = player.frame_after("")
   (shaded, open) = (each(2, 3, 4), each(0, 1, 5, 6))
   seen = reading.of(frame.text())
-  expect seen.cell(shaded, ground).light == 8 and seen.cell(open, ground).light == 9
-  expect reading.paleness(frame, shaded, ground) < reading.paleness(frame, open, ground)
+  expect seen.cell(shaded, :ground).light == 8 and seen.cell(open, :ground).light == 9
+  expect reading.paleness(frame, shaded, :ground) < reading.paleness(frame, open, :ground)
 }
 
 test "of any two cells, the one with more light is paler" {
@@ -29,7 +29,7 @@ test "of any two cells, the one with more light is paler" {
     frame.put_frame(0, 1 + picture.rows, grid)
     seen = reading.of(frame.text())
     for plot in 0..plot_count {
-      for layer in 0..Layer.all.size {
+      for layer in Layer.all {
         cells.add((seen.cell(plot, layer).light, reading.paleness(frame, plot, layer)))
       }
     }
@@ -51,7 +51,7 @@ test "the cursor is green for a coconut, red for pepper with no tree, and else c
 test "in each plot, the cursor is green just when Enter would put the plant down" {
   var player = Player.with_many_crops(season: 6), colors = List<tui.Color>()
 
-  // These take each seedling, and lift the gotukola of plot 3 and the pepper of plot 1.
+  // These take each seedling, and lift the gotukola of plot 2 and the pepper of plot 0.
   for pick_up in ["1", "2", "3", "jjj{keys_to_reach(2)} ", "jjjkk{keys_to_reach(0)} "] {
     for plot in 0..plot_count {
       color = reading.cursor_color(player.frame_after(pick_up + keys_to_reach(plot)))

@@ -35,11 +35,11 @@ test "the wish list shows what a held plant would do to each crop" {
 test "a big harvest of pepper stays apart from the turmeric beside it" {
   var player = Player.new(garden: 2288)
   player.play_seasons([
-    [(:coconut, 1), (:pepper, 1), (:areca, 2)],
-    [(:pepper, 2)],
-    [(:coconut, 3), (:pepper, 3)],
-    [(:jak, 5), (:pepper, 5)],
-    [(:coconut, 7), (:pepper, 7)],
+    [(:coconut, 0), (:pepper, 0), (:areca, 1)],
+    [(:pepper, 1)],
+    [(:coconut, 2), (:pepper, 2)],
+    [(:jak, 4), (:pepper, 4)],
+    [(:coconut, 6), (:pepper, 6)],
   ])
 
   _ = player.press("eeee")

@@ -22,13 +22,13 @@ test "? turns between the rules and the almanac, which both fit the screen" {
 
 test "a cacao that has never borne casts its whole shade, as the almanac says" {
   var player = Player.new()
-  player.plant(:areca, 3)
+  player.plant(:areca, 2)
   _ = player.press("e")
-  player.plant(:areca, 4)
-  player.plant(:cacao, 3)
+  player.plant(:areca, 3)
+  player.plant(:cacao, 2)
   seen = player.read_after("e".repeat(5) + "\x1b")
   expect seen.header().contains("Season 7 of 12") and player.state.game.pantry.of(:cacao) == 0
-  expect seen.lines[13].contains("█☼6 ▲▲    █") and seen.cell(2, Int(Layer.ground)).light == 4
+  expect seen.lines[13].contains("█☼6 ▲▲    █") and seen.cell(2, :ground).light == 4
   expect seen.caption() == "cacao likes ☼3-4, height 3/3, shade 1·2·1, rooted"
 
   almanac = player.press("??")

@@ -16,10 +16,10 @@ test "q asks before it throws a game away" {
 
 test "n in the leaving dialog means no, and keeps what's held, the look and undo" {
   var player = Player.new(garden: 4)
-  player.plant(:coconut, 4)
-  player.plant(:pepper, 4)
+  player.plant(:coconut, 3)
+  player.plant(:pepper, 3)
   _ = player.press("eeeee")
-  player.plant(:gotukola, 4)
+  player.plant(:gotukola, 3)
   cacao = player.state.game.tray.find(:cacao) else panic("season 6 brings cacao")
   seen = player.read_after("{cacao + 1}f")
   expect seen.title() == "1 season ahead" and seen.header().contains("Season 7 of 12  Moves ●●○")
@@ -104,7 +104,7 @@ test "r, g and n do nothing in the middle of a game" {
 
 test "g leaves garden 4 only once q has asked" {
   var player = Player.new(garden: 4)
-  player.plant(:coconut, 4)
+  player.plant(:coconut, 3)
   screen = player.press("eg")
   expect screen.contains("Season 2 of 12") and number_after(screen, "#") == 4
 

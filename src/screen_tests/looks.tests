@@ -9,8 +9,8 @@ import ../testing/true_look { expect_true_look }
 // The garden with many crops in season 3, after that season's plantings.
 fn Player.with_young_cacao() -> Player {
   var player = Player.with_many_crops(season: 3)
-  player.plant(:cacao, 2)
-  player.plant(:chili, 5)
+  player.plant(:cacao, 1)
+  player.plant(:chili, 4)
   player
 }
 
@@ -20,10 +20,10 @@ test "a look shows the held coconut grown, with the present's moves and tray" {
   seen = player.read_after("ffff")
   expect seen.title() == "4 seasons ahead" and seen.weather() == "Yala ☼9"
   expect seen.header().ends_with(" Season 5 of 12  Moves ●●●  Harvest +2  Score 0")
-  expect seen.cell(3, Int(Layer.tall)).name == "coconut"
-  expect seen.facts(3, Int(Layer.tall)) == "☼9 ✓ +2"
+  expect seen.cell(3, :tall).name == "coconut"
+  expect seen.facts(3, :tall) == "☼9 ✓ +2"
   expect seen.caption() == "coconut likes ☼8-9, height 5/6, shade 1·2·1, rooted"
-  expect [2, 3, 4].map(plot => seen.cell(plot, Int(Layer.ground)).light) == [8, 7, 8]
+  expect [2, 3, 4].map(plot => seen.cell(plot, :ground).light) == [8, 7, 8]
   expect seen.tray() == tray and seen.status() == "You'd score 4, not 0: +16 coconut."
 }
 
@@ -36,12 +36,12 @@ test "Enter, e and u act on the present, or come back to it" {
   present = player.read_after("\r")
   expect present.title() == "Pepper Needs a Tree" and player.state.hand is :empty
   expect present.header().contains("Season 1 of 12  Moves ●●○")
-  expect present.cell(3, Int(Layer.tall)).name == "coconut*"
+  expect present.cell(3, :tall).name == "coconut*"
   expect player.read_after("fe") == present
 
   undone = player.read_after("fu")
   expect undone.title() == "1 season ahead" and undone.header().contains("Moves ●●●")
-  expect player.state.game.garden == Garden.new() and undone.cell(3, Int(Layer.tall)).name == ""
+  expect player.state.game.garden == Garden.new() and undone.cell(3, :tall).name == ""
   expect undone.status() == "With no more moves, you'd score 0."
 }
 
@@ -61,12 +61,12 @@ test "a held plant still stops the season from ending, and the look stays" {
 test "a seedling slides along the plots in season 8" {
   var player = Player.with_young_cacao()
   far = player.read_after("1fffff{keys_to_reach(3)}")
-  expect far.facts(1, Int(Layer.middle)) == "☼5 ▲" and far.weather() == "Maha ☼8"
+  expect far.facts(1, :middle) == "☼5 ▲" and far.weather() == "Maha ☼8"
   expect far.header().ends_with(" Season 8 of 12  Moves ●○○  Harvest +16  Score 13")
   expect far.status() == "You'd score 29, not 27: +12 coconut."
 
   near = player.read_after("h")
-  expect near.facts(1, Int(Layer.middle)) == "☼4 ✓ +2"
+  expect near.facts(1, :middle) == "☼4 ✓ +2"
   expect near.header().ends_with(" Harvest +18  Score 14")
   expect near.status() == "You'd score 37, not 27: +12 coconut, +7 cacao, +2 pepper."
 
@@ -80,7 +80,7 @@ test "a spot that's taken now is refused, even if it's free in the season that's
   frame = player.frame_after("ff")
   seen = reading.of(frame.text())
   expect seen.header().contains("Season 6 of 12") and reading.cursor_color(frame) == :red
-  expect seen.cell(0, Int(Layer.ground)).name == "" and seen.facts(0, Int(Layer.ground)) == "☼4"
+  expect seen.cell(0, :ground).name == "" and seen.facts(0, :ground) == "☼4"
   expect seen.caption() == present.caption() and seen.caption().starts_with("cardamom likes")
   expect seen.status() == "Something already grows there."
   expect player.read_after("\r") == seen and player.state.game == before

@@ -5,44 +5,39 @@ import ../garden { Garden }
 import ../plants { Spot, plot_count }
 import ../species { Layer }
 import ../testing/player { Player, keys_for, keys_to_carry, keys_to_reach }
-import ../testing/reading { Reading }
+import ../testing/reading
 import ../testing/true_look { expect_true_look }
 import ../testing/true_screen { press_and_check }
-
-// Returns both lines of a cell, such as "areca* ☼9 ✓ +2".
-fn spot_text(seen: Reading, layer: Layer, plot: Int) -> Text {
-  "{seen.cell(plot - 1, Int(layer)).name} {seen.facts(plot - 1, Int(layer))}".trim()
-}
 
 test "a plant that's held over another shows the two swapped, until Esc" {
   var player = Player.with_many_crops(season: 4)
   before = player.read_after("x")
   expect before.header().contains("Harvest +8")
 
-  frame = player.frame_after(keys_to_carry(:ground, 1, 5))
+  frame = player.frame_after(keys_to_carry(:ground, 0, 4))
   held = reading.of(frame.text())
   expect reading.cursor_color(frame) == :green
-  expect spot_text(held, :ground, 1) == "chili ☼5 ▼▼"
-  expect spot_text(held, :ground, 5) == "gotukola ☼8 ▲▲"
+  expect held.spot_text(0, :ground) == "chili ☼5 ▼▼"
+  expect held.spot_text(4, :ground) == "gotukola ☼8 ▲▲"
   expect held.header().contains("Moves ●●●  Harvest +4")
   expect held.status() == "Enter swaps it with the chili, as shown, and Esc puts it back."
 
   back = player.read_after("\x1b")
   expect back.header() == before.header()
-  for plot in [1, 5] {
-    expect spot_text(back, :ground, plot) == spot_text(before, :ground, plot)
+  for plot in [0, 4] {
+    expect back.spot_text(plot, :ground) == before.spot_text(plot, :ground)
   }
 }
 
 test "Enter makes the swap that was shown, for one move, and one u takes it back" {
   var player = Player.with_many_crops(season: 4)
   before = player.state.game
-  held = player.read_after(keys_to_carry(:ground, 1, 5))
+  held = player.read_after(keys_to_carry(:ground, 0, 4))
   swapped = player.read_after("\r")
   expect swapped.garden_and_wishes() == held.garden_and_wishes()
   expect swapped.header().contains("Moves ●●○") and player.state.hand is :empty
-  expect player.caption_at(:ground, 5) == "gotukola likes ☼4-5, height 1/1, 2 seasons left"
-  expect player.caption_at(:ground, 1) == "chili likes ☼7-9, height 2/2, 3 seasons left"
+  expect player.caption_at(4, :ground) == "gotukola likes ☼4-5, height 1/1, 2 seasons left"
+  expect player.caption_at(0, :ground) == "chili likes ☼7-9, height 2/2, 3 seasons left"
 
   expect player.read_after("u").header().contains("Moves ●●●  Harvest +8")
   expect player.state.game == before
@@ -50,48 +45,48 @@ test "Enter makes the swap that was shown, for one move, and one u takes it back
 
 test "two coconuts swap, and the pepper goes along, whichever is lifted" {
   var player = Player.with_many_crops(season: 2)
-  player.plant(:coconut, 2)
-  from = each(1, 2)
-  seen = player.read_after(keys_to_carry(:tall, from, 3 - from) + "\r")
-  expect spot_text(seen, :tall, 1) == "coconut* ☼7 ▼" and seen.cell(0, Int(Layer.vine)).name == ""
-  expect spot_text(seen, :tall, 2) == "coconut* ☼8 ✓"
-  expect seen.cell(1, Int(Layer.vine)).name == "pepper" and seen.header().contains("Moves ●○○")
-  expect player.caption_at(:tall, 1).contains("height 1/6")
-  expect player.caption_at(:tall, 2).contains("height 2/6")
+  player.plant(:coconut, 1)
+  from = each(0, 1)
+  seen = player.read_after(keys_to_carry(:tall, from, 1 - from) + "\r")
+  expect seen.spot_text(0, :tall) == "coconut* ☼7 ▼" and seen.cell(0, :vine).name == ""
+  expect seen.spot_text(1, :tall) == "coconut* ☼8 ✓"
+  expect seen.cell(1, :vine).name == "pepper" and seen.header().contains("Moves ●○○")
+  expect player.caption_at(0, :tall).contains("height 1/6")
+  expect player.caption_at(1, :tall).contains("height 2/6")
 }
 
 test "a look forecasts a swap of vines, which cuts the pepper back and then comes true" {
   var player = Player.with_many_crops(season: 6)
-  player.plant(:vanilla, 3)
-  expect player.caption_at(:vine, 2) == "pepper likes ☼4-6, height 5/6"
-  expect player.read_after(keys_to_carry(:vine, 3, 2) + "f").status()
+  player.plant(:vanilla, 2)
+  expect player.caption_at(1, :vine) == "pepper likes ☼4-6, height 5/6"
+  expect player.read_after(keys_to_carry(:vine, 2, 1) + "f").status()
     == "You'd score 68, not 55: +12 vanilla, -9 pepper."
   expect player.read_after("\r").status() == "With no more moves, you'd score 68."
 
   present = player.read_after("b")
-  expect spot_text(present, :vine, 2) == "vanilla ☼4 ✓"
-  expect spot_text(present, :vine, 3) == "pepper ☼6 ✓ +2"
+  expect present.spot_text(1, :vine) == "vanilla ☼4 ✓"
+  expect present.spot_text(2, :vine) == "pepper ☼6 ✓ +2"
   expect present.header().contains("Moves ●○○  Harvest +15")
-  expect player.caption_at(:vine, 3) == "pepper likes ☼4-6, height 3/6"
+  expect player.caption_at(2, :vine) == "pepper likes ☼4-6, height 3/6"
   expect player.press("e".repeat(7)).contains("You scored 68 out of 100.")
 }
 
 test "two small trees swap, and leave the other layers alone" {
   var player = Player.with_many_crops(season: 6)
-  player.plant(:cacao, 4)
-  seen = player.read_after(keys_to_carry(:middle, 4, 3) + "\r")
-  expect spot_text(seen, :middle, 3) == "cacao* ☼6 ▲▲"
-  expect spot_text(seen, :middle, 4) == "coffee* ☼7 ▲"
-  expect seen.cell(2, Int(Layer.tall)).name == "areca"
-  expect seen.cell(2, Int(Layer.ground)).name == "gotukola"
-  expect player.caption_at(:middle, 3).contains("height 1/3")
-  expect player.caption_at(:middle, 4).contains("height 2/3")
+  player.plant(:cacao, 3)
+  seen = player.read_after(keys_to_carry(:middle, 3, 2) + "\r")
+  expect seen.spot_text(2, :middle) == "cacao* ☼6 ▲▲"
+  expect seen.spot_text(3, :middle) == "coffee* ☼7 ▲"
+  expect seen.cell(2, :tall).name == "areca"
+  expect seen.cell(2, :ground).name == "gotukola"
+  expect player.caption_at(2, :middle).contains("height 1/3")
+  expect player.caption_at(3, :middle).contains("height 2/3")
   expect player.read_after("f").status() == "With no more moves, you'd score 46."
 }
 
 test "a swap of two peppers is a move, though it changes no crop" {
   var player = Player.with_many_crops(season: 4)
-  expect player.read_after(keys_to_carry(:vine, 1, 1) + "fl").status() == "You'd still score 27."
+  expect player.read_after(keys_to_carry(:vine, 0, 0) + "fl").status() == "You'd still score 27."
   expect player.read_after("\r").header().contains("Moves ●●○")
 }
 
@@ -103,7 +98,7 @@ test "a seedling doesn't swap, a vine still needs a tree, and a plant's own spot
   expect reading.of(frame.text()).status() == "Something already grows there."
   expect player.read_after("\r").header().contains("Moves ●●●") and player.state.game == before
 
-  expect player.read_after("\x1b" + keys_to_carry(:vine, 1, 5)).status()
+  expect player.read_after("\x1b" + keys_to_carry(:vine, 0, 4)).status()
     == "A vine needs a tall tree to climb."
   expect player.read_after(keys_to_reach(0)).status().starts_with("This is how it would be.")
   expect player.read_after("\r").header().contains("Moves ●●●")
@@ -112,13 +107,13 @@ test "a seedling doesn't swap, a vine still needs a tree, and a plant's own spot
 
 test "a sapling can't be swapped with a tree that has rooted, looking or not" {
   var player = Player.with_many_crops(season: 5)
-  player.plant(:coffee, 3)
+  player.plant(:coffee, 2)
   before = player.state.game
-  frame = player.frame_after(keys_to_carry(each(:tall, :middle), 3, 2) + each("", "f"))
+  frame = player.frame_after(keys_to_carry(each(:tall, :middle), 2, 1) + each("", "f"))
   seen = reading.of(frame.text())
   expect reading.cursor_color(frame) == :red
   expect seen.status() == "That tree has rooted, and can't be moved."
-  expect [Layer.tall, :middle].map(layer => seen.cell(1, Int(layer)).name) == ["coconut", "cacao"]
+  expect [Layer.tall, :middle].map(layer => seen.cell(1, layer).name) == ["coconut", "cacao"]
   expect player.read_after("\r") == seen and player.state.game == before
 }
 
@@ -147,7 +142,7 @@ fn swappable_pairs(planted: Garden) -> List<(Spot, Spot)> {
 fn Player.swap_and_check(edit self, from: Spot, onto: Spot, ahead: Int) {
   before = @state.game
   other = before.garden.get(onto) else panic("a swap needs two plants")
-  held = @press(keys_to_carry(from.layer, from.plot + 1, onto.plot + 1))
+  held = @press(keys_to_carry(from.layer, from.plot, onto.plot))
   expect reading.of(held).status()
     == "Enter swaps it with the {other.kind}, as shown, and Esc puts it back."
   expect reading.cursor_color(@frame_after("")) == :green

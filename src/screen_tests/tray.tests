@@ -19,7 +19,7 @@ test "a seedling that's too late can still be planted, for a move" {
     == " Seedlings   1 ginger too late    2 chili too late    3 turmeric too late"
 
   planted = player.read_after("1\r")
-  expect planted.cell(3, Int(Layer.ground)).name == "ginger"
+  expect planted.cell(3, :ground).name == "ginger"
   expect planted.header().contains("Moves ●●○") and planted.tray().contains("1 planted")
 }
 

@@ -1,9 +1,10 @@
 // A player for the tests of the screen. Its Session runs the view with no terminal.
+// Plots count from 0 at the left, in every test as in the program.
 import extra/term_ui as ui
 import extra/tui
 import ../app { App }
 import ../game
-import ../plants { Spot }
+import ../plants { PlotIndex, Spot }
 import ../puzzle
 import ../species { Layer, Species }
 import ./contrast
@@ -44,19 +45,19 @@ pub fn Player.press(edit self, keys: Str) -> Text { @frame_after(keys).text() }
 pub fn Player.read_after(edit self, keys: Str) -> Reading { reading.of(@press(keys)) }
 
 // Points at a spot, and returns the line about it.
-pub fn Player.caption_at(edit self, layer: Layer, plot: Int) -> Text {
-  @read_after(keys_to_point(Spot { plot: plot - 1, layer })).caption()
+pub fn Player.caption_at(edit self, plot: PlotIndex, layer: Layer) -> Text {
+  @read_after(keys_to_point(Spot { plot, layer })).caption()
 }
 
-// Plants this seedling from the tray. Plots count from 1 here, as a player would count them.
-pub fn Player.plant(edit self, kind: Species, plot: Int) {
+// Plants this seedling from the tray.
+pub fn Player.plant(edit self, kind: Species, plot: PlotIndex) {
   chosen = @state.game.tray.find(kind) else panic("the tray has no {kind}")
-  _ = @press(keys_for(:plant(chosen, plot - 1)))
+  _ = @press(keys_for(:plant(chosen, plot)))
   expect @state.game.tray[chosen] is none
 }
 
 // Plays a season for each list, by making its plantings and then ending the season.
-pub fn Player.play_seasons(edit self, plantings: [List<(Species, Int)>]) {
+pub fn Player.play_seasons(edit self, plantings: [List<(Species, PlotIndex)>]) {
   for seedlings in plantings {
     for (kind, plot) in seedlings { @plant(kind, plot) }
     _ = @press("e")
@@ -65,12 +66,12 @@ pub fn Player.play_seasons(edit self, plantings: [List<(Species, Int)>]) {
 
 // Garden 4 with many crops, at the start of this season.
 pub fn Player.with_many_crops(season: Int) -> Player {
-  plantings: List<List<(Species, Int)>> = [
-    [(:coconut, 1), (:pepper, 1)],
-    [(:coconut, 2), (:pepper, 2), (:gotukola, 1)],
-    [(:cacao, 2), (:chili, 5)],
-    [(:cardamom, 2), (:areca, 3)],
-    [(:coffee, 3), (:gotukola, 3)],
+  plantings: List<List<(Species, PlotIndex)>> = [
+    [(:coconut, 0), (:pepper, 0)],
+    [(:coconut, 1), (:pepper, 1), (:gotukola, 0)],
+    [(:cacao, 1), (:chili, 4)],
+    [(:cardamom, 1), (:areca, 2)],
+    [(:coffee, 2), (:gotukola, 2)],
   ]
   var player = Player.new(garden: 4)
   player.play_seasons(plantings.first_items(season - 1))
@@ -78,20 +79,20 @@ pub fn Player.with_many_crops(season: Int) -> Player {
   player
 }
 
-pub fn keys_to_reach(plot: Int) -> Text { "hhhhhh" + "l".repeat(plot) }
+pub fn keys_to_reach(plot: PlotIndex) -> Text { "hhhhhh" + "l".repeat(plot) }
 
-pub fn keys_to_point(spot: Spot) -> Text {
+fn keys_to_point(spot: Spot) -> Text {
   "kkk{"j".repeat(Int(spot.layer))}{keys_to_reach(spot.plot)}"
 }
 
-// Lifts a plant, and holds it over a plot. Plots count from 1 here.
-pub fn keys_to_carry(layer: Layer, from: Int, to: Int) -> Text {
-  "{keys_to_point(Spot { plot: from - 1, layer })} {keys_to_reach(to - 1)}"
+// Lifts a plant, and holds it over a plot.
+pub fn keys_to_carry(layer: Layer, from: PlotIndex, to: PlotIndex) -> Text {
+  "{keys_to_point(Spot { plot: from, layer })} {keys_to_reach(to)}"
 }
 
 pub fn keys_for(move: game.Move) -> Text {
   match move {
     :plant(chosen, plot) => "{chosen + 1}{keys_to_reach(plot)} "
-    :transplant(from, to) => "{keys_to_point(from)} {keys_to_reach(to)} "
+    :transplant(from, to) => "{keys_to_carry(from.layer, from.plot, to)} "
   }
 }

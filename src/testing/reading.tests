@@ -1,5 +1,8 @@
-// Reads the numbers off a screen of 80 by 24, as a player would. It knows nothing about the game.
+// Reads the numbers off a screen of 80 by 24, as a player would. It keeps its own account of where
+// things are, and takes nothing from the game but the types that name a plot and a layer.
 import extra/tui { Color, Frame, Style }
+import ../plants { PlotIndex }
+import ../species { Layer }
 
 // One spot of the grid, such as "areca*" over "☼9 ✓  +2".
 pub data Cell { name: Text, light: Int, baskets: Int, has_cursor: Bool }
@@ -36,9 +39,18 @@ pub fn Reading.title(self) -> Text { @part(0, 0, 21) }
 
 pub fn Reading.weather(self) -> Text { @part(1, 0, 9) }
 
-// The layers are counted from the top.
-pub fn Reading.cell(self, plot: Int, layer: Int) -> Cell {
-  (line, from) = (8 + 2 * layer, 9 + 10 * plot)
+table first_line_of(layer: Layer) -> Int {
+  :tall   => 8
+  :vine   => 10
+  :middle => 12
+  :ground => 14
+}
+
+// Returns the line and the column where a cell of the grid begins.
+fn corner_of(plot: PlotIndex, layer: Layer) -> (Int, Int) { (first_line_of(layer), 9 + 10 * plot) }
+
+pub fn Reading.cell(self, plot: PlotIndex, layer: Layer) -> Cell {
+  (line, from) = corner_of(plot, layer)
   facts = @part(line + 1, from, 9)
   has_cursor = @part(line, from - 1, 1) == "█" and @part(line, from + 9, 1) == "█"
   Cell {
@@ -50,15 +62,21 @@ pub fn Reading.cell(self, plot: Int, layer: Int) -> Cell {
 }
 
 // Returns a cell's second line, such as "☼9 ✓ +2".
-pub fn Reading.facts(self, plot: Int, layer: Int) -> Text {
-  @part(9 + 2 * layer, 9 + 10 * plot, 9).words().list().join(" ")
+pub fn Reading.facts(self, plot: PlotIndex, layer: Layer) -> Text {
+  (line, from) = corner_of(plot, layer)
+  @part(line + 1, from, 9).words().list().join(" ")
+}
+
+// Returns both lines of a cell, such as "areca* ☼9 ✓ +2".
+pub fn Reading.spot_text(self, plot: PlotIndex, layer: Layer) -> Text {
+  "{@cell(plot, layer).name} {@facts(plot, layer)}".trim()
 }
 
 // Returns the +N of each crop's cells, added up.
 pub fn Reading.grid_baskets(self) -> Map<Text, Int> {
   var baskets = Map<Text, Int>()
   for plot in 0..7 {
-    for layer in 0..4 {
+    for layer in Layer.all {
       cell = @cell(plot, layer)
       baskets.get_or_insert(cell.name.trim_suffix("*"), 0) += cell.baskets
     }
@@ -103,8 +121,8 @@ fn style_at(frame: Frame, line: Int, column: Int) -> Style {
 }
 
 // Returns the red, green and blue of a cell's background, added up. Its two lines have to agree.
-pub fn paleness(frame: Frame, plot: Int, layer: Int) -> Int {
-  (line, from) = (8 + 2 * layer, 9 + 10 * plot)
+pub fn paleness(frame: Frame, plot: PlotIndex, layer: Layer) -> Int {
+  (line, from) = corner_of(plot, layer)
   background = style_at(frame, line, from).background
   expect style_at(frame, line + 1, from).background == background
   :rgb(red, green, blue) = background else panic("a cell has a background of its own")

@@ -71,7 +71,7 @@ fn expect_true_grid(seen: Reading, row: plants.Row, cursor: Spot) {
   sun = number_after(seen.weather(), "☼")
   for plot in 0..plot_count {
     for layer in Layer.all {
-      cell = seen.cell(plot, Int(layer))
+      cell = seen.cell(plot, layer)
       expect cell.has_cursor == (cursor == Spot { plot, layer })
       expect cell.light == light.at(row, Spot { plot, layer }, sun)
       expect cell.name == match row[plot].get(layer) {
