@@ -18,6 +18,13 @@ test "q quits, and the terminal is put back" {
   expect Stdout.out.contains("Pepper Needs a Tree")
 }
 
+test "q quits with a seedling held, once the game's only move is undone" {
+  run_as_written()
+  Env.arguments = ["--garden", "4"]
+  Stdin.after(1s, "1\ru1q")
+  expect main() == 0
+}
+
 test "Ctrl-C isn't a success" {
   run_as_written()
   Stdin.after(1s, "\x03")
@@ -46,4 +53,18 @@ test "--garden chooses the garden" {
   Env.arguments = ["--garden", "72057594037927936"]
   Stdin.after(1s, "q")
   expect main() == 0 and Stdout.out.contains("#72057594037927936")
+}
+
+// Returns all that the program draws before q quits it.
+fn output_with(arguments: List<Text>) -> List<u8> {
+  Env.arguments = arguments
+  Stdin.after(1s, "q")
+  expect main() == 0
+  replace(edit Stdout.out, [])
+}
+
+test "-g is short for --garden" {
+  run_as_written()
+  short = output_with(["-g", "4"])
+  expect short.contains("#4") and short == output_with(["--garden", "4"])
 }

@@ -9,6 +9,13 @@ test "the first screen is a bare garden in full sun" {
   expect screen.count("☼9") >= 28
 }
 
+test "a larger window has the same screen in its middle, with nothing around it" {
+  var snug = Player.new(garden: 4), roomy = Player.new((100, 30), garden: 4)
+  var expected = tui.Frame.new((100, 30))
+  expected.put_frame(10, 3, snug.frame_after(""))
+  expect roomy.frame_after("").runs() == expected.runs()
+}
+
 test "a small window asks for more room, and q still quits" {
   var player = Player.new(each((79, 24), (80, 23)))
   expect player.press("").contains("needs a window of 80 by 24")

@@ -1,6 +1,6 @@
 // The preview of a harvest, the line that tells of it, and the results.
 import ../species { Species }
-import ../testing/player { Player, left, right, up }
+import ../testing/player { Player, height, left, right, up, width }
 import ../testing/reading { Hope }
 
 test "the harvest that's previewed is the one that's gathered" {
@@ -32,7 +32,8 @@ test "the wish list shows what a held plant would do to each crop" {
   expect player.read_after("\re").hope(1, 0).stored == 2
 }
 
-test "a big harvest of pepper stays apart from the turmeric beside it" {
+// Garden 2288 with five pepper vines, at the start of season 6.
+fn Player.with_much_pepper() -> Player {
   var player = Player.new(garden: 2288)
   player.play_seasons([
     [(:coconut, 0), (:pepper, 0), (:areca, 1)],
@@ -42,6 +43,11 @@ test "a big harvest of pepper stays apart from the turmeric beside it" {
     [(:coconut, 6), (:pepper, 6)],
   ])
 
+  player
+}
+
+test "a big harvest of pepper stays apart from the turmeric beside it" {
+  var player = Player.with_much_pepper()
   _ = player.press("eeee")
   for (when, pepper) in [
     ("Season 11 of 12", "102+20/132"),
@@ -94,6 +100,18 @@ test "the spot's line is back after any key, even one that opens a dialog or doe
   expect not screen.contains("You gathered")
 }
 
+test "a notice outlasts an unused key, though the harvest line doesn't" {
+  var player = Player.new(garden: 4)
+  player.plant(:coconut, 3)
+  expect player.read_after("e").caption() == "You gathered nothing."
+
+  seen = player.read_after("ux")
+  expect seen.caption().starts_with("coconut likes ☼8-9, height 2/6")
+  expect seen.status() == "No move has been made this season."
+  expect player.read_after(right).status()
+    == "Next season is Yala ☼9, with coconut, cacao and chili."
+}
+
 test "the results name every crop" {
   var player = Player.with_many_crops(season: 12)
   last = player.state.game.preview()
@@ -104,4 +122,25 @@ test "the results name every crop" {
     expect season.contains(" {last.of(kind)} {kind}") == (last.of(kind) > 0)
     expect whole_game?.contains(" {total} {kind}") == (total > 0)
   }
+}
+
+test "a score of 30 is a little for the pot" {
+  var player = Player.with_much_pepper()
+  expect player.press("e".repeat(7))
+    .contains("You scored 30 out of 100.\n There's a little for the pot, and not much to share.\n")
+}
+
+test "the results keep the last harvest through the help, and through a small window" {
+  var player = Player.new(garden: 4)
+  player.plant(:coconut, 3)
+  player.plant(:pepper, 3)
+  results = player.press("e".repeat(12))
+  expect results.contains("You scored 7 out of 100.")
+  expect results.contains("The last season gave 7 baskets: 5 pepper, 2 coconut.")
+  expect player.press("?\x1b") == results
+
+  player.session.resize((60, 20))
+  expect player.press("").contains("needs a window")
+  player.session.resize((width, height))
+  expect player.press("") == results
 }

@@ -20,6 +20,13 @@ test "? turns between the rules and the almanac, which both fit the screen" {
   expect player.press("1e\x1b") == garden
 }
 
+test "q closes either page of help, and neither quits nor asks" {
+  var player = Player.new(garden: 4)
+  player.plant(:coconut, 3)
+  garden = player.press("")
+  expect player.press(each("?q", "??q")) == garden and not player.session.has_quit()
+}
+
 test "a cacao that has never borne casts its whole shade, as the almanac says" {
   var player = Player.new()
   player.plant(:areca, 2)

@@ -14,6 +14,14 @@ test "q asks before it throws a game away" {
   expect player.session.has_quit()
 }
 
+test "with its only move undone, a game is as new, and q quits without asking" {
+  var player = Player.new(garden: 4)
+  player.plant(:coconut, 3)
+  expect player.read_after("u").status()
+    == "Pepper needs a tree. Press 1 to take one, or ? to read how to play."
+  expect not player.press("1q").contains("Leave this garden?") and player.session.has_quit()
+}
+
 test "n in the leaving dialog means no, and keeps what's held, the look and undo" {
   var player = Player.new(garden: 4)
   player.plant(:coconut, 3)

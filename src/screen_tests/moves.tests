@@ -1,6 +1,6 @@
 // The keys that point, plant, transplant and undo.
 import ../plants { Spot }
-import ../testing/player { Player, down, left, right, up }
+import ../testing/player { Player, down, keys_to_carry, left, right, up }
 
 test "arrows and hjkl move the cursor, which stops at the edges" {
   var player = Player.new()
@@ -12,6 +12,15 @@ test "arrows and hjkl move the cursor, which stops at the edges" {
   expect player.state.cursor == Spot { plot: 0, layer: :ground }
   _ = player.press("llllllllkkkk")
   expect player.state.cursor == Spot { plot: 6, layer: :tall }
+}
+
+test "an empty spot says what it has room for" {
+  var player = Player.new(garden: 4)
+  expect player.read_after("").caption() == "Room for a tall tree."
+  expect player.read_after(down).caption()
+    == "Room for a vine, if there's a tall tree for it to climb."
+  expect player.read_after(down).caption() == "Room for a small tree."
+  expect player.read_after(down).caption() == "Room for a ground plant."
 }
 
 test "a held seedling is tried out on the screen, and costs a move only when it's put down" {
@@ -52,6 +61,20 @@ test "a transplant takes a move, and putting a plant back where it was takes non
   expect player.state.game.garden.row[5].vine?.kind == :pepper
   expect player.press(each("3", "\r")).contains("No moves are left.")
   expect player.state.hand is :empty  // Or else the season couldn't end.
+}
+
+test "taking a seedling puts a lifted plant back where it was, for free" {
+  var player = Player.new(garden: 4)
+  player.plant(:coconut, 3)
+  expect player.read_after(keys_to_carry(:tall, 3, 4)).cell(4, :tall).name == "coconut*"
+
+  taken = player.read_after("2")
+  expect taken.cell(3, :tall).name == "coconut*" and taken.cell(4, :tall).name == ""
+  expect taken.header().contains("Moves ●●○")
+  expect taken.status() == "A vine needs a tall tree to climb."
+
+  planted = player.read_after("{left}\r")
+  expect planted.cell(3, :vine).name == "pepper" and planted.header().contains("Moves ●○○")
 }
 
 test "undo takes back this season's moves, one at a time" {
