@@ -11,8 +11,8 @@ import ./species { Layer, Species }
 // What the player is about to put down. The game itself doesn't change until they do.
 pub type Hand = empty | seedling(TrayIndex) | lifted(Spot)
 
-// What came of the last key, if that needs saying.
-pub type Notice = refused(game.Refusal) | nothing_to_undo | hand_is_full | gathered(Baskets)
+// Why the player's last action couldn't be done. It stays until their next one.
+pub type Notice = refused(game.Refusal) | nothing_to_undo | hand_is_full
 
 pub type Popup = leaving | rules | almanac
 
@@ -22,6 +22,8 @@ pub type App {
   pub readonly cursor: Spot = Spot { plot: plot_count / 2, layer: :tall },
   pub readonly hand: Hand = :empty,
   pub readonly notice: Notice? = none,
+  pub readonly last_harvest: Baskets = Baskets.new(),  // What the latest season to end gave.
+  pub readonly is_announcing_harvest: Bool = false,  // From a season's end to `dismiss_harvest`.
   pub readonly seasons_ahead: Size = 0,  // How far the player is looking past the present.
   pub popup: Popup? = none,
   before_moves: List<Game> = [],  // The game as it was before each of this season's moves.
@@ -41,6 +43,7 @@ pub type App {
   }
   claim every method { @puzzle == old @puzzle }
   claim every method except [end_season] { game.is_same_season(old @game, @game) }
+  claim every method except [end_season] { @last_harvest == old @last_harvest }
   claim every method except [end_season, use_hand, undo] {
     @game == old @game and @before_moves == old @before_moves
   }
@@ -199,7 +202,9 @@ pub fn App.end_season(edit self) {
   claim if old @hand is :empty and old @seasons_ahead == 0 and not (old @game).is_over() {
     @game.seasons_done == old @game.seasons_done + 1
       and @game == game.one_season_on(old @game)
-      and @notice == some(Notice.gathered((old self).tried().preview()))
+      and @last_harvest == (old self).tried().preview()
+      and @is_announcing_harvest
+      and @notice is none
       and every kind: Species {
         @game.pantry.of(kind) == (old @game).pantry.of(kind) + (old self).tried().preview().of(kind)
       }
@@ -216,11 +221,12 @@ pub fn App.end_season(edit self) {
   }
 
   if @is_looking_ahead() { return @look_at(0) }
-  @notice = :gathered(@game.end_season())
+  @last_harvest = @game.end_season()
+  (@is_announcing_harvest, @notice) = (true, none)
   @before_moves.clear()
 }
 
-pub fn App.dismiss_notice(edit self) { @notice = none }
+pub fn App.dismiss_harvest(edit self) { @is_announcing_harvest = false }
 
 // Returns whether leaving now would throw away any play.
 pub fn App.is_under_way(self) -> Bool { not @game.is_over() and @game != Game.new(@puzzle.nursery) }

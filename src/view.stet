@@ -52,9 +52,9 @@ fn whole_screen(edit state: App) {
 fn season(edit state: App, shown: Game) {
   // The harvest hides the line about the spot, so any key dismisses it, and then acts as usual.
   // Intercepting makes each key slower, so it's only done while there's a harvest to dismiss.
-  if state.notice is :gathered(_) {
+  if state.is_announcing_harvest {
     ui.intercept_keys(_ => {
-      state.dismiss_notice()
+      state.dismiss_harvest()
       false
     })
   }
@@ -97,7 +97,7 @@ fn results(edit state: App) {
     )
     ui.text(words.verdict(state.score()), style: Style { color: :green })
     ui.label("")
-    if state.notice is :gathered(last) { ui.text("The last season gave {words.listing(last)}") }
+    ui.text("The last season gave {words.listing(state.last_harvest)}")
     ui.label("")
     ui.text("In all, the garden gave {words.listing(state.game.pantry)}")
   })
@@ -169,8 +169,8 @@ const notice_style = Style { color: :yellow, bold: true }
 
 // A harvest goes here, which leaves the status line free to tell of the next season.
 fn caption(state: App) {
-  if state.notice is some(notice) and notice is :gathered(_) {
-    ui.label(words.notice(notice), style: notice_style)
+  if state.is_announcing_harvest {
+    ui.label(words.harvest_line(state.last_harvest), style: notice_style)
   } else {
     ui.label(words.about_spot(state.plant_in_focus(), state.cursor.layer))
   }
@@ -193,7 +193,7 @@ fn tray(state: App) {
 }
 
 fn status_line(state: App) {
-  if state.notice is some(notice) and notice is not :gathered(_) {
+  if state.notice is some(notice) {
     ui.label(words.notice(notice), style: notice_style)
   } else if state.obstacle() is some(reason) {
     ui.label(words.refusal(reason), style: Style { color: :yellow })

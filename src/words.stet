@@ -54,7 +54,6 @@ pub fn notice(what: Notice) -> Text {
     :refused(reason) => refusal(reason)
     :nothing_to_undo => "No move has been made this season."
     :hand_is_full => "Put the plant down with Enter, or back with Esc, before the season ends."
-    :gathered(baskets) => harvest_line(baskets)
   }
 }
 
@@ -95,7 +94,7 @@ pub fn listing(baskets: Baskets, unnamed: Size = 0) -> Text {
 const line_width = 78
 
 // Names as many crops as fit in one line.
-fn harvest_line(baskets: Baskets) -> Text {
+pub fn harvest_line(baskets: Baskets) -> Text {
   var unnamed: Size = 0
   loop {
     line = "You gathered {listing(baskets, unnamed)}"

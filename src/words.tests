@@ -37,13 +37,13 @@ type CropSize = Int where 1 <= it <= 35
 
 test "any harvest is told in one line that adds up" (crops: List<(Species, CropSize)>) {
   baskets = baskets_of(crops.map(((kind, count)) => (kind, Int(count))))
-  gathered.expect_true_line(notice(:gathered(baskets)), baskets)
+  gathered.expect_true_line(harvest_line(baskets), baskets)
 }
 
 test "crops that tie are named in the almanac's order, however many there are" {
   (kinds, count) = (Species.all[each(0..=Species.all.size)..], each(1, 2, 9, 10))
   baskets = baskets_of(kinds.map(kind => (kind, count)))
-  gathered.expect_true_line(notice(:gathered(baskets)), baskets)
+  gathered.expect_true_line(harvest_line(baskets), baskets)
 }
 
 fn line_for(score: Int, score_without: Int, crops: [(Int, Species)]) -> Text {

@@ -112,6 +112,13 @@ test "a notice outlasts an unused key, though the harvest line doesn't" {
     == "Next season is Yala ☼9, with coconut, cacao and chili."
 }
 
+test "ending the season clears a notice" {
+  var player = Player.new(garden: 4)
+  seen = player.read_after("ue")
+  expect seen.caption() == "You gathered nothing."
+  expect seen.status() == "Next season is Yala ☼9, with coconut, cacao and chili."
+}
+
 test "the results name every crop" {
   var player = Player.with_many_crops(season: 12)
   last = player.state.game.preview()

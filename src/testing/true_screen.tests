@@ -125,8 +125,7 @@ fn expect_true_seedlings(seen: Reading, state: App, season: Int) {
     expect seen.tray().contains(" {at + 1} {label}")
   }
 
-  is_refused = state.notice is some(notice) and notice is not :gathered(_)
-  if is_refused or state.hand is not :empty or not state.is_under_way() { return }
+  if state.notice is not none or state.hand is not :empty or not state.is_under_way() { return }
   expect seen.status() == match state.puzzle.nursery.get(season) {
     some(next) =>
       "Next season is {weather_in(season + 1)}, with {next[0]}, {next[1]} and {next[2]}."
