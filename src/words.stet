@@ -79,28 +79,42 @@ fn largest_first(baskets: Baskets) -> List<Species> {
   Species.all.filter(kind => baskets.of(kind) > 0).sorted_by(kind => -baskets.of(kind))
 }
 
-// The smallest `unnamed` crops are only counted.
-pub fn listing(baskets: Baskets, unnamed: Size = 0) -> Text {
-  if baskets.total() == 0 { return "nothing." }
+fn counts(baskets: Baskets, crops: [Species]) -> List<Text> {
+  crops.map(kind => "{baskets.of(kind)} {kind}")
+}
+
+fn total(baskets: Baskets) -> Text { baskets.total().with_noun("basket", "baskets") }
+
+// Names every crop, however many lines that takes.
+pub fn listing(baskets: Baskets) -> Text {
   crops = largest_first(baskets)
-  named = crops[..crops.size - unnamed]
-  counts = named.map(kind => "{baskets.of(kind)} {kind}")
-  more = baskets.total() - named.sum(kind => baskets.of(kind))
-  ending = if more > 0 { " and {more} more." } else { "." }
-  "{baskets.total().with_noun("basket", "baskets")}: {counts.join(", ")}{ending}"
+  if crops.is_empty() { return "nothing." }
+  "{total(baskets)}: {counts(baskets, crops).join(", ")}."
 }
 
 // The screen's 80 columns, less a margin on each side.
 const line_width = 78
 
-// Names as many crops as fit in one line.
-pub fn harvest_line(baskets: Baskets) -> Text {
-  var unnamed: Size = 0
+// Names as many crops as fit in one line. If that isn't all of them, `rest` is given the number
+// that are named, and sums up the others.
+fn fit_in_line(start: Str, crops: [Text], rest: fn(Size) -> Text) -> Text {
+  var named = crops.size
   loop {
-    line = "You gathered {listing(baskets, unnamed)}"
+    ending = if named < crops.size { " and {rest(named)}." } else { "." }
+    line = "{start}: {crops[..named].join(", ")}{ending}"
     if line.char_count() <= line_width { return line }
-    unnamed += 1
+    named -= 1
   }
+}
+
+pub fn harvest_line(baskets: Baskets) -> Text {
+  crops = largest_first(baskets)
+  if crops.is_empty() { return "You gathered nothing." }
+  fit_in_line(
+    "You gathered {total(baskets)}",
+    counts(baskets, crops),
+    named => "{crops[named..].sum(kind => baskets.of(kind))} more",
+  )
 }
 
 pub fn forecast_line(ending: Forecast) -> Text {
@@ -111,19 +125,9 @@ pub fn forecast_line(ending: Forecast) -> Text {
     "You'd score {ending.score}, not {comparison.score_without}"
   }
 
-  if comparison.changes.is_empty() { "{scores}." } else { with_changes(scores, comparison.changes) }
-}
-
-// Names as many crops as fit in one line.
-fn with_changes(start: Str, changes: [Change]) -> Text {
-  crops = changes.map(change => "{signed(change.baskets)} {change.crop}")
-  var named = crops.size
-  loop {
-    ending = if named < crops.size { " and others." } else { "." }
-    line = "{start}: {crops[..named].join(", ")}{ending}"
-    if line.char_count() <= line_width { return line }
-    named -= 1
-  }
+  if comparison.changes.is_empty() { return "{scores}." }
+  changes = comparison.changes.map(change => "{signed(change.baskets)} {change.crop}")
+  fit_in_line(scores, changes, _ => "others")
 }
 
 fn signed(number: Int) -> Text {
