@@ -1,8 +1,4 @@
-fn row_with(plantings: [(PlotIndex, Plant)]) -> Row {
-  var row = [Plot {}; plot_count]
-  for (plot, plant) in plantings { row[plot].set(plant.kind.layer, plant) }
-  row
-}
+import ./testing/samples { row_with }
 
 // A test may only start from a garden that keeps Garden's own claim.
 fn garden_with(plantings: [(PlotIndex, Plant)]) -> Garden {

@@ -1,16 +1,4 @@
-import ./plants { Plant, Plot, plot_count }
-
-// Returns a pantry with two baskets of each of these, as many times as it's listed.
-fn pantry_with(crops: [Species]) -> Baskets {
-  var pantry = Baskets.new()
-  for kind in crops {
-    var row = [Plot {}; plot_count]
-    row[0].set(kind.layer, Plant { kind, height: kind.ripe })
-    pantry.add(harvest.from_row(row, kind.low))
-  }
-
-  pantry
-}
+import ./testing/samples { baskets_of }
 
 fn wish_for(dish: Dish, first: Amount, second: Amount) -> Wish {
   Wish {
@@ -21,14 +9,14 @@ fn wish_for(dish: Dish, first: Amount, second: Amount) -> Wish {
 
 test "a crop earns its share of 10 points, rounded down, and a whole wish 5 more" {
   sambol = wish_for(:pol_sambol, 3, 2)
-  expect sambol.points(pantry_with([])) == 0
-  expect sambol.points(pantry_with([:coconut])) == 6
-  expect sambol.points(pantry_with([:coconut, :chili])) == 16
-  expect sambol.points(pantry_with([:coconut, :coconut, :chili])) == 25
+  expect sambol.points(baskets_of([])) == 0
+  expect sambol.points(baskets_of([(:coconut, 2)])) == 6
+  expect sambol.points(baskets_of([(:coconut, 2), (:chili, 2)])) == 16
+  expect sambol.points(baskets_of([(:coconut, 4), (:chili, 2)])) == 25
 }
 
 test "a glut of one crop doesn't make up for another" {
-  expect wish_for(:pol_sambol, 2, 2).points(pantry_with([:chili, :chili, :chili, :jak])) == 10
+  expect wish_for(:pol_sambol, 2, 2).points(baskets_of([(:chili, 6), (:jak, 2)])) == 10
 }
 
 test "the score adds up the four wishes" {
@@ -38,7 +26,8 @@ test "the score adds up the four wishes" {
     wish_for(:wedding, 2, 2),
     wish_for(:betel_tray, 2, 2),
   ]
-  expect score(wishes, pantry_with([:pepper, :chili, :jak, :coffee])) == 25 + 5 + 10
+  pantry = baskets_of([(:pepper, 2), (:chili, 2), (:jak, 2), (:coffee, 2)])
+  expect score(wishes, pantry) == 25 + 5 + 10
 }
 
 test "every species is wanted for some dish" {

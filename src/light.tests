@@ -1,13 +1,7 @@
-import ./plants { Plot }
 import ./species { Species }
+import ./testing/samples { row_with }
 
 fn grown(kind: Species) -> Plant { Plant { kind, height: kind.top } }
-
-fn row_with(plantings: [(PlotIndex, Plant)]) -> Row {
-  var row = [Plot {}; plot_count]
-  for (plot, plant) in plantings { row[plot].set(plant.kind.layer, plant) }
-  row
-}
 
 // Returns one digit for each plot.
 fn across(row: Row, layer: Layer, sun: Light = 9) -> Text {

@@ -1,20 +1,8 @@
 import ./game { season_count }
 import ./household { Dish, Wish }
-import ./plants { Plant, Plot, plot_count }
+import ./plants { plot_count }
 import ./species { Species }
-
-// Returns this many baskets of each crop, which a plant that's coping gives one at a time.
-fn baskets_of(crops: [Species], count: Size) -> Baskets {
-  var baskets = Baskets.new()
-  for kind in crops {
-    var row = [Plot {}; plot_count]
-    row[0].set(kind.layer, Plant { kind, height: kind.ripe })
-    one = harvest.from_row(row, kind.low - 1)
-    for _ in 0..count { baskets.add(one) }
-  }
-
-  baskets
-}
+import ./testing/samples { baskets_of }
 
 fn row_for(dish: Dish, amount: household.Amount, pantry: Baskets, preview: Baskets) -> Text {
   needs = [Need { crop: dish.first, amount }, Need { crop: dish.second, amount }]
@@ -25,7 +13,7 @@ fn row_for(dish: Dish, amount: household.Amount, pantry: Baskets, preview: Baske
 
 // Returns what's drawn for chili in the list's last column.
 fn drawn(stored: Size, coming: Size, amount: household.Amount) -> Text {
-  row = row_for(:rasam, amount, baskets_of([:chili], stored), baskets_of([:chili], coming))
+  row = row_for(:rasam, amount, baskets_of([(:chili, stored)]), baskets_of([(:chili, coming)]))
   row.cut_text("chili    ").1 else panic("chili isn't listed")
 }
 
@@ -62,7 +50,8 @@ test "every dish's names and numbers are whole, apart and lined up, however larg
   expect harvest.Yield.of(greatest_yield + 1) is none
   (stored, coming) = (each(0, 10, most_in_a_game), each(0, 1, most_in_a_season))
   amount: household.Amount = each(1, 10, 999)
-  (pantry, preview) = (baskets_of(Species.all, stored), baskets_of(Species.all, coming))
+  pantry = baskets_of(Species.all.map(kind => (kind, stored)))
+  preview = baskets_of(Species.all.map(kind => (kind, coming)))
   numbers = if coming > 0 { "{stored}+{coming}/{amount}" } else { "{stored}/{amount}" }
   bare_row = row_for(:rasam, 1, Baskets.new(), Baskets.new())
 

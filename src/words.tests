@@ -1,6 +1,6 @@
 import ./forecast { Comparison }
 import ./testing/gathered
-import ./plants { Plot, plot_count }
+import ./testing/samples { baskets_of }
 
 test "a plant's line says when it bears, roots and is cleared" {
   expect about_spot(Plant { kind: :ginger, age: 1 }, :ground)
@@ -16,20 +16,6 @@ test "a plant's line says when it bears, roots and is cleared" {
 test "only full marks are told that every hope is met" {
   score = each(0..=100)
   expect verdict(score).starts_with("Every pot is full") == (score == 100)
-}
-
-// Each basket comes from a ripe plant that stands alone, in one unit less light than it likes.
-fn baskets_of(crops: [(Species, Int)]) -> Baskets {
-  var baskets = Baskets.new()
-  for (kind, count) in crops {
-    var row = [Plot {}; plot_count]
-    row[0].set(kind.layer, Plant { kind, height: kind.ripe })
-    one = harvest.from_row(row, kind.low - 1)
-    expect one.of(kind) == 1
-    for _ in 0..count { baskets.add(one) }
-  }
-
-  baskets
 }
 
 // Seven vines give at most 35 baskets of one crop.
