@@ -232,7 +232,7 @@ pub fn App.dismiss_harvest(edit self) { @is_announcing_harvest = false }
 pub fn App.is_under_way(self) -> Bool { not @game.is_over() and @game != Game.new(@puzzle.nursery) }
 
 // Returns the score as it stands in the season that the screen shows.
-pub fn App.score(self) -> Int { household.score(@puzzle.wishes, @shown().pantry) }
+pub fn App.shown_score(self) -> Int { household.score(@puzzle.wishes, @shown().pantry) }
 
 // Returns the game that the screen shows.
 pub fn App.shown(self) -> Game {

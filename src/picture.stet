@@ -19,9 +19,9 @@ const soil = Color.rgb(135, 75, 45)
 const vine_leaf = Color.rgb(170, 255, 110)
 
 // A crown's rows are centered on the trunk, from the top down, and an `o` is a fruit.
-data Look { leaf: Color, fruit: Color, crown: List<Str> }
+data Art { leaf: Color, fruit: Color, crown: List<Str> }
 
-fn look(kind: Species) -> Look {
+fn art_of(kind: Species) -> Art {
   dark = Color.rgb(20, 90, 45)
   mid = Color.rgb(40, 120, 45)
   pale = Color.rgb(75, 140, 30)
@@ -45,27 +45,29 @@ fn look(kind: Species) -> Look {
     :cardamom => (dark, yellow, ["Ψ"])
   }
 
-  Look { leaf, fruit, crown }
+  Art { leaf, fruit, crown }
 }
 
 // One plot of the garden, and the light that falls on it.
-type View { row: Row, plot: PlotIndex, sun: Light }
+type LitPlot { row: Row, plot: PlotIndex, sun: Light }
 
-fn View.light_in(self, layer: Layer) -> Light { light.at(@row, Spot { plot: @plot, layer }, @sun) }
+fn LitPlot.light_in(self, layer: Layer) -> Light {
+  light.at(@row, Spot { plot: @plot, layer }, @sun)
+}
 
-fn View.is_bearing(self, layer: Layer) -> Bool {
+fn LitPlot.is_bearing(self, layer: Layer) -> Bool {
   harvest.from_spot(@row, Spot { plot: @plot, layer }, @sun) > 0
 }
 
 // The air is as bright as the sun down to the highest treetop nearby.
-fn View.air(self, height: Int) -> Color {
+fn LitPlot.air(self, height: Int) -> Color {
   if height == 1 { return board.glow(@light_in(:ground)) }
   nearby = @row[max(@plot - 1, 0)..min(@plot + 2, plot_count)]
   is_shaded = nearby.any(plot => plot.tall is some(tree) and tree.height > height)
   board.glow(if is_shaded { @light_in(:middle) } else { @sun })
 }
 
-fn View.put(
+fn LitPlot.put(
   self,
   edit frame: Frame,
   column: Int,
@@ -79,8 +81,8 @@ fn View.put(
 }
 
 // A small `o` hangs in the air, and a capital one among the leaves.
-fn View.draw_crown(self, edit frame: Frame, tree: Plant, center: Int) {
-  art = look(tree.kind)
+fn LitPlot.draw_crown(self, edit frame: Frame, tree: Plant, center: Int) {
+  art = art_of(tree.kind)
   is_bearing = @is_bearing(tree.kind.layer)
   sapling = if tree.height == 1 { "♣" } else { "▄█▄" }
   crown: List<Str> = if tree.is_ripe() { art.crown } else { [sapling] }
@@ -99,19 +101,19 @@ fn View.draw_crown(self, edit frame: Frame, tree: Plant, center: Int) {
   }
 }
 
-fn View.draw_tree(self, edit frame: Frame, tree: Plant, column: Int, trunk: Str) {
+fn LitPlot.draw_tree(self, edit frame: Frame, tree: Plant, column: Int, trunk: Str) {
   for height in 1..tree.height { @put(edit frame, column, height, trunk, bark) }
   @draw_crown(edit frame, tree, column)
 }
 
-fn View.draw_ground_plant(self, edit frame: Frame, plant: Plant) {
-  art = look(plant.kind)
+fn LitPlot.draw_ground_plant(self, edit frame: Frame, plant: Plant) {
+  art = art_of(plant.kind)
   tuft = art.crown[0]
   @put(edit frame, 0, 1, tuft.repeat(if plant.is_ripe() { 3 } else { plant.height }), art.leaf)
   if @is_bearing(:ground) { @put(edit frame, 1, 1, "●", art.fruit) }
 }
 
-fn View.draw(self, edit frame: Frame) {
+fn LitPlot.draw(self, edit frame: Frame) {
   for height in 1..rows {
     @put(edit frame, 0, height, " ".repeat(board.plot_width), bark)
   }
@@ -123,7 +125,7 @@ fn View.draw(self, edit frame: Frame) {
   if here.middle is some(tree) { @draw_tree(edit frame, tree, small_tree_column, "┃") }
   if here.ground is some(plant) { @draw_ground_plant(edit frame, plant) }
   if here.vine is some(vine) {
-    art = look(vine.kind)
+    art = art_of(vine.kind)
     for height in 1..=vine.height {
       @put(edit frame, trunk_column, height, art.crown[0], art.leaf, bark)
     }
@@ -131,5 +133,5 @@ fn View.draw(self, edit frame: Frame) {
 }
 
 pub fn draw(edit frame: Frame, row: Row, sun: Light) {
-  for plot in 0..plot_count { View { row, plot, sun }.draw(edit frame) }
+  for plot in 0..plot_count { LitPlot { row, plot, sun }.draw(edit frame) }
 }

@@ -24,5 +24,5 @@ test "a vine is drawn as high as it has climbed, and fruit only where there's a 
 
 test "no crown hangs down into the soil" {
   kind = each(Species.all)
-  expect look(kind).crown.size <= kind.ripe
+  expect art_of(kind).crown.size <= kind.ripe
 }

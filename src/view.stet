@@ -92,10 +92,10 @@ fn season(edit state: App, shown: Game) {
 fn results(edit state: App) {
   ui.column(height: :fixed(board.rows + 3), padding: (1, 0), () => {
     ui.label(
-      "Twelve seasons have passed. You scored {state.score()} out of {household.full_marks}.",
+      "Twelve seasons have passed. You scored {state.shown_score()} out of {household.full_marks}.",
       style: Style { bold: true },
     )
-    ui.text(words.verdict(state.score()), style: Style { color: :green })
+    ui.text(words.verdict(state.shown_score()), style: Style { color: :green })
     ui.label("")
     ui.text("The last season gave {words.listing(state.last_harvest)}")
     ui.label("")
@@ -230,7 +230,7 @@ fn header(state: App, shown: Game) {
       ui.label("Harvest +{shown.preview().total()}", style: Style { color: :yellow, bold: true })
     }
 
-    ui.label("Score {state.score()}")
+    ui.label("Score {state.shown_score()}")
   })
 }
 

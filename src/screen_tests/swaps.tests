@@ -181,5 +181,5 @@ test "any swap is just as it was shown, costs one move, loses no plant and is un
     _ = player.press(moves[first.size..].map(keys_for).join("") + "e")
   }
 
-  expect player.state.score() == 100
+  expect player.state.shown_score() == 100
 }
