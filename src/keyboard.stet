@@ -3,7 +3,9 @@ import screen_io { ScreenIo }
 
 const esc = "\x1b"
 
-// Stands between the terminal and term_ui, and passes Alt-Esc on as Alt-x.
+// Stands between the terminal and term_ui, and passes Alt-Esc on as Alt-x. It isn't dropped, since
+// like any unused key it has to clear the harvest line. The game uses no Alt key, so x stands for
+// any letter that can't begin a longer sequence after Esc, as O can.
 pub data AltEscape {}
 
 pub AltEscape is ScreenIo {

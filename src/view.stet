@@ -89,8 +89,12 @@ fn season(edit state: App, shown: Game) {
   if ui.is_pressed(:char('e')) { state.end_season() }
 }
 
+// The caption, the tray and the status line.
+const lines_under_grid = 3
+
 fn results(edit state: App) {
-  ui.column(height: :fixed(board.rows + 3), padding: (1, 0), () => {
+  // The text takes the place of the grid and its lines, so that the wish list stays where it was.
+  ui.column(height: :fixed(board.rows + lines_under_grid), padding: (1, 0), () => {
     ui.label(
       "Twelve seasons have passed. You scored {state.shown_score()} out of {household.full_marks}.",
       style: Style { bold: true },

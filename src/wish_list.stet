@@ -4,6 +4,13 @@ import ./harvest { Baskets }
 import ./household { Need, Wishes }
 
 pub const rows = household.wish_count
+
+// A row has a mark, the dish's title and its two crops. The mark and the title each have room for
+// the longest that there is, and a space.
+const mark_column = 1
+const title_column = mark_column + "share ".size
+const needs_column = title_column + "Betel for the elders ".size
+
 const name_width = 9
 const bar_width = 5
 
@@ -48,14 +55,15 @@ pub fn draw(edit frame: Frame, wishes: Wishes, pantry: Baskets, preview: Baskets
   for row, wish in wishes {
     is_met = wish.is_met(pantry)
     if is_met {
-      frame.put(1, row, "✓", Style { color: :green, bold: true })
+      frame.put(mark_column, row, "✓", Style { color: :green, bold: true })
     } else {
-      frame.put(1, row, wish.dish.purpose.name, Style { dim: true })
+      frame.put(mark_column, row, wish.dish.purpose.name, Style { dim: true })
     }
 
-    frame.put(7, row, wish.dish.title, Style { color: if is_met { :green } else { :usual } })
+    title_style = Style { color: if is_met { :green } else { :usual } }
+    frame.put(title_column, row, wish.dish.title, title_style)
     for at, need in wish.needs {
-      draw_need(edit frame, 28 + need_width * at, row, need, pantry, preview)
+      draw_need(edit frame, needs_column + need_width * at, row, need, pantry, preview)
     }
   }
 }
