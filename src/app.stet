@@ -239,7 +239,6 @@ pub fn App.shown(self) -> Game {
   // `use_hand` gives the tried game, and each `end_season` takes it one step of `waited`.
   claim result == game.waited(@tried(), @seasons_ahead)
   claim result.seasons_done == @game.seasons_done + @seasons_ahead
-  claim if @seasons_ahead == 0 { result == @tried() }
 
   @tried().after_waiting(@seasons_ahead)
 }

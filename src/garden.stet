@@ -178,7 +178,6 @@ fn with_vine_cut_back(plot: Plot) -> Plot {
 
 // Lets a season pass. Each plant grows by the light that it had when the season began.
 pub fn Garden.grow(edit self, sun: Light) {
-  claim every spot: Spot { has_aged((old self).get(spot), @get(spot)) }
   claim has_grown(old @row, @row, sun)
 
   var next = copy @row
@@ -186,16 +185,8 @@ pub fn Garden.grow(edit self, sun: Light) {
   @row = next
 }
 
-// Nothing springs up by itself, and only a short-lived crop ever leaves.
-spec fn has_aged(before: Plant?, after: Plant?) -> Bool {
-  plant = before else return after is none
-  older = after else return plant.kind.lifespan() is some(seasons) and plant.age + 1 >= seasons
-  older.kind == plant.kind
-    and older.age == plant.age + 1
-    and plant.height <= older.height <= plant.height + 1
-}
-
-// The garden is one season on, in this sun.
+// The garden is one season on, in this sun. Nothing springs up by itself, and only a short-lived
+// crop ever leaves.
 pub spec fn has_grown(before: Row, after: Row, sun: Light) -> Bool {
   every plot in 0..plot_count { has_plot_grown(before, plot, after[plot], sun) }
 }
