@@ -1,8 +1,27 @@
-// Whole games, with the screen checked after every key.
+// Whole games, from the first screen to the results.
 import random
-import ../testing/player { Player, keys_for }
+import ../testing/player { Player, keys_for, left, right }
 import ../testing/reading { number_after }
 import ../testing/true_screen { press_and_check }
+
+test "the first game in README.md runs as shown" {
+  var player = Player.new(garden: 4)
+  first = player.press("")
+  for (keys, says) in [
+    ("1", "This is how it would be. Enter puts it here, and Esc puts it back."),
+    ("\r", "Moves ●●○"),
+    ("2{right}", "A vine needs a tall tree to climb."),
+    ("{left}f", "You'd score 7, not 4: +25 pepper."),
+    ("\rb", "Season 1 of 12  Moves ●○○"),
+    ("e", "You gathered nothing."),
+    ("eeee", "You gathered 3 baskets: 2 coconut, 1 pepper."),
+    ("eeeeeee", "Twelve seasons have passed. You scored 7 out of 100."),
+  ] {
+    expect player.press(keys).contains(says)
+  }
+
+  expect player.press("r") == first
+}
 
 test "a garden's solution, typed in, wins it" {
   var player = Player.new(garden: each(1, 2, 3)), screen = player.press("")
