@@ -34,6 +34,7 @@ These are the ones that neither SPEC.md nor README.md gives.
 
 ### Moves
 - A seedling that's too late may still be planted, for a move.
+- A transplant keeps a plant's age.
 - A lifted plant goes back for free, if it's put down on its own spot or a seedling is taken instead.
 - A swap costs a move even if the two plants are just alike.
 - Over a plant that it can swap with, a lifted plant has "Enter swaps it with the pepper, as shown, and
